@@ -1,0 +1,21 @@
+# Notes
+
+## Open questions about the spec
+- **Can the three parts have three different types?** An inverse swaps a fact's subject and object,
+  and a walk makes each object the next subject, so those need one type for both. `Store<Node,
+  Relation>` therefore has two types. `Triples<Subject, Relation, Object>` has three, with the same
+  lookups, but no declarations or walks.
+- **May a relation be declared after it has facts?** Yes. A new inverse adds the facts that are
+  missing. A declaration that could only hold by dropping a fact is refused, since the store can't
+  know which one to keep.
+- **What if a new fact's inverse is single-valued?** The inverse is a new value too, so it retracts
+  the old one. If `held by` is single-valued, "Bob holds the key" takes the key from Ann.
+
+## Rules that must always hold
+1. A lookup gives me every fact that matches, once, and no other, whichever parts I leave blank.
+2. A lookup reads one contiguous stretch of one index, and nothing in it is thrown away.
+3. A fact and its declared inverse appear and disappear together.
+4. A subject never has two values for a single-valued relation, and the newest one wins.
+5. No fact comes or goes without my being told, and none goes unless my edit called for it.
+6. A declaration that's refused changes nothing.
+7. A walk's tree has everything that my relations lead to and nothing else, even if the facts loop.
