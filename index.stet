@@ -1,0 +1,109 @@
+// One ordering of a set of triples, in which those that start alike are next to each other.
+
+import sorted { Iter, SortedMap }
+
+// A part can be of any ordered type, so there's no least or greatest value to bound a search with.
+// The sides do that job. A stored row has `level` for both, and a bound has `below` or `above`
+// after the last part that's given, which settles every comparison before the later parts are read.
+pub type Side = i8 where -1 <= it <= 1
+
+const below: Side = -1
+const level: Side = 0
+const above: Side = 1
+
+pub data Row<A, B, C> { first: A, after_first: Side, second: B, after_second: Side, third: C }
+Row is Ordered
+
+pub type Index<A: Key + Ordered + Copy + Owned, B: Key + Ordered + Copy + Owned, C: Key + Ordered + Copy + Owned> {
+  rows: SortedMap<Row<A, B, C>, ()>,
+}
+  claim @rows.is_valid()
+  claim every entry in @rows.entries() {
+    entry.key.after_first == level and entry.key.after_second == level
+  }
+
+pub fn Index.new() -> Index<A, B, C> {
+  claim result.size() == 0
+  claim every a: A, b: B, c: C { not result.has(a, b, c) }
+
+  Index { rows: SortedMap.new() }
+}
+
+pub fn Index.size(self) -> Size { @rows.size }
+
+pub fn Index.has(self, first: A, second: B, third: C) -> Bool {
+  @rows.has(row(first, second, third))
+}
+
+// Returns false if the triple was already there.
+pub fn Index.add(edit self, first: A, second: B, third: C) -> Bool {
+  claim result == not (old self).has(first, second, third)
+  claim @size() == (old self).size() + Int(result)
+  claim every a: A, b: B, c: C {
+    @has(a, b, c) == ((old self).has(a, b, c) or (a, b, c) == (first, second, third))
+  }
+
+  @rows.put(row(first, second, third), ()) is none
+}
+
+// Returns false if the triple wasn't there.
+pub fn Index.remove(edit self, first: A, second: B, third: C) -> Bool {
+  claim result == (old self).has(first, second, third)
+  claim @size() == (old self).size() - Int(result)
+  claim every a: A, b: B, c: C {
+    @has(a, b, c) == ((old self).has(a, b, c) and (a, b, c) != (first, second, third))
+  }
+
+  @rows.remove(row(first, second, third)) is not none
+}
+
+// Returns the rows that start with the given parts, by searching for the two ends of their stretch.
+pub fn Index.stretch(self, first: A?, second: B?, third: C?) -> Iter<Row<A, B, C>, ()> {
+  // With a blank before a given part, the rows that match would be scattered.
+  proved require (second is none or first is not none) and (third is none or second is not none)
+
+  claim result.is_valid() and not result.is_reversed()
+  claim every entry in result.entries() {
+    @has(entry.key.first, entry.key.second, entry.key.third)
+      and fits(first, entry.key.first)
+      and fits(second, entry.key.second)
+      and fits(third, entry.key.third)
+  }
+
+  claim every a: A, b: B, c: C {
+    if @has(a, b, c) and fits(first, a) and fits(second, b) and fits(third, c) {
+      any entry in result.entries() { entry.key == row(a, b, c) }
+    }
+  }
+
+  all = @rows.iter()
+  a = first else return all
+
+  // A bound needs some value in each blank, though it's never compared. Any row can lend one.
+  filler = @rows.first()?.key else return all
+  var bound = row(a, second else filler.second, third else filler.third)
+  if second is none {
+    bound.after_first = below
+  } else if third is none {
+    bound.after_second = below
+  }
+
+  from_start = all.at_least(bound)
+
+  if second is none {
+    bound.after_first = above
+  } else if third is none {
+    bound.after_second = above
+  }
+
+  from_start.at_most(bound)
+}
+
+// Whether a part is the one that's wanted. A blank accepts anything.
+pub spec fn fits<T: Equal>(wanted: T?, part: T) -> Bool {
+  wanted is not some(given) or given == part
+}
+
+fn row<A, B, C>(take first: A, take second: B, take third: C) -> Row<A, B, C> {
+  Row { first, after_first: level, second, after_second: level, third }
+}
