@@ -5,13 +5,13 @@ import sorted { Iter, SortedMap }
 // A part can be of any ordered type, so there's no least or greatest value to bound a search with.
 // The sides do that job. A stored row has `level` for both, and a bound has `below` or `above`
 // after the last part that's given, which settles every comparison before the later parts are read.
-pub type Side = i8 where -1 <= it <= 1
+type Side = i8 where -1 <= it <= 1
 
 const below: Side = -1
 const level: Side = 0
 const above: Side = 1
 
-pub data Row<A, B, C> { first: A, after_first: Side, second: B, after_second: Side, third: C }
+data Row<A, B, C> { first: A, after_first: Side, second: B, after_second: Side, third: C }
 Row is Ordered
 
 pub type Index<A: Key + Ordered + Copy + Owned, B: Key + Ordered + Copy + Owned, C: Key + Ordered + Copy + Owned> {
@@ -57,14 +57,52 @@ pub fn Index.remove(edit self, first: A, second: B, third: C) -> Bool {
   @rows.remove(row(first, second, third)) is not none
 }
 
+// Returns the triples that start with the given parts, in ascending order.
+pub fn Index.find(self, first: A?, second: B?, third: C?) -> List<(A, B, C)> {
+  proved require has_blanks_last(first, second, third)
+
+  claim every found in result {
+    @has(found.0, found.1, found.2)
+      and fits(first, found.0)
+      and fits(second, found.1)
+      and fits(third, found.2)
+  }
+
+  claim every a: A, b: B, c: C {
+    if @has(a, b, c) and fits(first, a) and fits(second, b) and fits(third, c) {
+      result.has((a, b, c))
+    }
+  }
+
+  claim has_no_repeats(result)
+  claim result.size == @count(first, second, third)
+
+  rows = @stretch(first, second, third)
+  proof rows.is_ascending_when_valid()
+  found = rows.map((row, _) => (row.first, row.second, row.third))
+  prove found.size == rows.entries().size
+  prove every i, entry in rows.entries() {
+    found[i] == (entry.key.first, entry.key.second, entry.key.third)
+  }
+
+  found
+}
+
+pub fn Index.count(self, first: A?, second: B?, third: C?) -> Int {
+  proved require has_blanks_last(first, second, third)
+
+  @stretch(first, second, third).count()
+}
+
 // Returns the rows that start with the given parts, by searching for the two ends of their stretch.
-pub fn Index.stretch(self, first: A?, second: B?, third: C?) -> Iter<Row<A, B, C>, ()> {
-  // With a blank before a given part, the rows that match would be scattered.
-  proved require (second is none or first is not none) and (third is none or second is not none)
+fn Index.stretch(self, first: A?, second: B?, third: C?) -> Iter<Row<A, B, C>, ()> {
+  proved require has_blanks_last(first, second, third)
 
   claim result.is_valid() and not result.is_reversed()
   claim every entry in result.entries() {
-    @has(entry.key.first, entry.key.second, entry.key.third)
+    entry.key.after_first == level
+      and entry.key.after_second == level
+      and @has(entry.key.first, entry.key.second, entry.key.third)
       and fits(first, entry.key.first)
       and fits(second, entry.key.second)
       and fits(third, entry.key.third)
@@ -97,6 +135,17 @@ pub fn Index.stretch(self, first: A?, second: B?, third: C?) -> Iter<Row<A, B, C
   }
 
   from_start.at_most(bound)
+}
+
+// With a blank before a given part, the rows that match would be scattered.
+pub spec fn has_blanks_last<A, B, C>(first: A?, second: B?, third: C?) -> Bool {
+  (second is none or first is not none) and (third is none or second is not none)
+}
+
+pub spec fn has_no_repeats<T: Equal>(items: [T]) -> Bool {
+  every j in 0..items.size {
+    every i in 0..j { items[i] != items[j] }
+  }
 }
 
 // Whether a part is the one that's wanted. A blank accepts anything.

@@ -1,0 +1,117 @@
+// A set of facts that can be looked up with any of their parts left blank. It has no rules about
+// its relations, so the three parts can be of three different types.
+
+import ./index { Index, fits, has_no_repeats }
+
+pub data Fact<S, R, O> { subject: S, relation: R, object: O }
+Fact is Ordered
+
+// Each index starts one part further round than the last. So whichever parts a lookup gives, one of
+// the indexes starts with just those.
+pub type Triples<S: Key + Ordered + Copy + Owned, R: Key + Ordered + Copy + Owned, O: Key + Ordered + Copy + Owned> {
+  by_subject: Index<S, R, O>,
+  by_relation: Index<R, O, S>,
+  by_object: Index<O, S, R>,
+}
+  claim every s: S, r: R, o: O { @by_relation.has(r, o, s) == @by_subject.has(s, r, o) }
+  claim every s: S, r: R, o: O { @by_object.has(o, s, r) == @by_subject.has(s, r, o) }
+
+type Order = by_subject | by_relation | by_object
+
+table order_for(has_subject: Bool, has_relation: Bool, has_object: Bool) -> Order {
+  true  | true  | _     => :by_subject
+  _     | false | false => :by_subject
+  false | true  | _     => :by_relation
+  _     | false | true  => :by_object
+}
+
+pub fn Triples.new() -> Triples<S, R, O> {
+  claim result.size() == 0
+  claim every s: S, r: R, o: O { not result.has(s, r, o) }
+
+  Triples { by_subject: Index.new(), by_relation: Index.new(), by_object: Index.new() }
+}
+
+pub fn Triples.size(self) -> Size { @by_subject.size() }
+
+pub fn Triples.has(self, subject: S, relation: R, object: O) -> Bool {
+  @by_subject.has(subject, relation, object)
+}
+
+// Adds a fact. Returns false if it was already there.
+pub fn Triples.add(edit self, subject: S, relation: R, object: O) -> Bool {
+  claim result == not (old self).has(subject, relation, object)
+  claim @size() == (old self).size() + Int(result)
+  claim every s: S, r: R, o: O {
+    @has(s, r, o) == ((old self).has(s, r, o) or (s, r, o) == (subject, relation, object))
+  }
+
+  if not @by_subject.add(subject, relation, object) { return false }
+  _ = @by_relation.add(relation, object, subject)
+  _ = @by_object.add(object, subject, relation)
+  true
+}
+
+// Removes a fact. Returns false if it wasn't there.
+pub fn Triples.remove(edit self, subject: S, relation: R, object: O) -> Bool {
+  claim result == (old self).has(subject, relation, object)
+  claim @size() == (old self).size() - Int(result)
+  claim every s: S, r: R, o: O {
+    @has(s, r, o) == ((old self).has(s, r, o) and (s, r, o) != (subject, relation, object))
+  }
+
+  if not @by_subject.remove(subject, relation, object) { return false }
+  _ = @by_relation.remove(relation, object, subject)
+  _ = @by_object.remove(object, subject, relation)
+  true
+}
+
+// Returns the facts that have the given parts, as in `find(subject: "key")`. A part that's left out
+// matches anything. They come in the order of the index that's read, which README.md gives.
+pub fn Triples.find(
+  self,
+  subject: S? = none,
+  relation: R? = none,
+  object: O? = none,
+) -> List<Fact<S, R, O>> {
+  claim every fact in result {
+    @has(fact.subject, fact.relation, fact.object) and matches(fact, subject, relation, object)
+  }
+
+  claim every fact: Fact<S, R, O> {
+    if @has(fact.subject, fact.relation, fact.object) and matches(fact, subject, relation, object) {
+      result.has(fact)
+    }
+  }
+
+  claim has_no_repeats(result)
+
+  match order_for(subject is not none, relation is not none, object is not none) {
+    :by_subject => @by_subject.find(subject, relation, object)
+      .map(row => Fact { subject: row.0, relation: row.1, object: row.2 })
+    :by_relation => @by_relation.find(relation, object, subject)
+      .map(row => Fact { relation: row.0, object: row.1, subject: row.2 })
+    :by_object => @by_object.find(object, subject, relation)
+      .map(row => Fact { object: row.0, subject: row.1, relation: row.2 })
+  }
+}
+
+// Returns how many facts `find` would, without copying or visiting them.
+pub fn Triples.count(self, subject: S? = none, relation: R? = none, object: O? = none) -> Int {
+  claim result == @find(subject, relation, object).size
+
+  match order_for(subject is not none, relation is not none, object is not none) {
+    :by_subject => @by_subject.count(subject, relation, object)
+    :by_relation => @by_relation.count(relation, object, subject)
+    :by_object => @by_object.count(object, subject, relation)
+  }
+}
+
+pub spec fn matches<S: Equal, R: Equal, O: Equal>(
+  fact: Fact<S, R, O>,
+  subject: S?,
+  relation: R?,
+  object: O?,
+) -> Bool {
+  fits(subject, fact.subject) and fits(relation, fact.relation) and fits(object, fact.object)
+}
