@@ -52,6 +52,41 @@ pub fn Triples.add(edit self, subject: S, relation: R, object: O) -> Bool {
   true
 }
 
+// Adds each of the facts, and returns those that weren't already there.
+pub fn Triples.add_all(edit self, facts: [Fact<S, R, O>]) -> List<Fact<S, R, O>> {
+  claim every s: S, r: R, o: O {
+    @has(s, r, o)
+      == ((old self).has(s, r, o) or facts.has(Fact { subject: s, relation: r, object: o }))
+  }
+
+  claim every fact: Fact<S, R, O> {
+    result.has(fact)
+      == (facts.has(fact) and not (old self).has(fact.subject, fact.relation, fact.object))
+  }
+
+  claim has_no_repeats(result)
+
+  var added = List<Fact<S, R, O>>()
+  for at, fact in facts {
+    invariant every s: S, r: R, o: O {
+      @has(s, r, o)
+        == ((old self).has(s, r, o) or facts[..at].has(Fact { subject: s, relation: r, object: o }))
+    }
+
+    invariant every f: Fact<S, R, O> {
+      added.has(f)
+        == (@has(f.subject, f.relation, f.object)
+          and not (old self).has(f.subject, f.relation, f.object))
+    }
+
+    invariant has_no_repeats(added)
+
+    if @add(fact.subject, fact.relation, fact.object) { added.push(fact) }
+  }
+
+  added
+}
+
 // Removes a fact. Returns false if it wasn't there.
 pub fn Triples.remove(edit self, subject: S, relation: R, object: O) -> Bool {
   claim result == (old self).has(subject, relation, object)
