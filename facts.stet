@@ -13,6 +13,7 @@ pub type Triples<S, R, O> = triples.Triples<S, R, O>
 pub type Store<N: Key + Ordered + Copy + Owned, R: Key + Ordered + Copy + Owned> {
   triples: Triples<N, R, N>,
   inverses: Map<R, R>,  // A symmetric relation is its own inverse.
+  single_valued: Set<R>,
 }
   claim every r: R {
     if @inverses.get(r) is some(inverse) { @inverses.get(inverse) == r }
@@ -23,14 +24,28 @@ pub type Store<N: Key + Ordered + Copy + Owned, R: Key + Ordered + Copy + Owned>
     if @inverses.get(r) is some(inverse) { @triples.has(s, r, o) == @triples.has(o, inverse, s) }
   }
 
+  // A subject never has two values for a single-valued relation.
+  claim every s: N, r: R, a: N, b: N {
+    if @single_valued.has(r) and @triples.has(s, r, a) and @triples.has(s, r, b) { a == b }
+  }
+
+// What asserting a fact did.
+pub data Change<N, R> {
+  added: List<Fact<N, R, N>>,    // The fact and then its inverse, unless they were already there.
+  removed: List<Fact<N, R, N>>,  // Each value that they replaced, followed by its inverse.
+}
+
 // Why a declaration was refused.
 pub type Conflict<N, R> =
   | has_inverse(R, R)  // The first relation already has the second as its inverse.
+  | two_values(Fact<N, R, N>, Fact<N, R, N>)  // A single-valued relation would have both of these.
 
 pub Conflict<N: Shown, R: Shown> is Shown {
   fn text(self) -> Text {
     match self {
       :has_inverse(relation, inverse) => "the inverse of \"{relation}\" is already \"{inverse}\""
+      :two_values(a, b) => "\"{a.subject}\" would have two values for \"{a.relation}\": "
+        + "\"{a.object}\" and \"{b.object}\""
     }
   }
 }
@@ -38,9 +53,11 @@ pub Conflict<N: Shown, R: Shown> is Shown {
 pub fn Store.new() -> Store<N, R> {
   claim result.size() == 0
   claim every s: N, r: R, o: N { not result.has(s, r, o) }
-  claim every r: R { result.inverse_of(r) is none }
+  claim every r: R {
+    result.inverse_of(r) is none and not result.is_single_valued(r)
+  }
 
-  Store { triples: Triples.new(), inverses: Map() }
+  Store { triples: Triples.new(), inverses: Map(), single_valued: Set() }
 }
 
 // Returns the number of facts. A fact and its inverse count as two.
@@ -77,23 +94,52 @@ pub fn Store.count(self, subject: N? = none, relation: R? = none, object: N? = n
 // Returns the relation's declared inverse, which for a symmetric relation is itself.
 pub fn Store.inverse_of(self, relation: R) -> R? { @inverses.get(relation) }
 
-// Adds a fact and its inverse, and returns them. If the fact is already there, nothing changes.
-pub fn Store.assert(edit self, subject: N, relation: R, object: N) -> List<Fact<N, R, N>> {
+pub fn Store.is_single_valued(self, relation: R) -> Bool { @single_valued.has(relation) }
+
+// Adds a fact and its inverse. If either is a new value for a single-valued relation, the old value
+// is retracted, along with its own inverse. If the fact is already there, nothing changes.
+pub fn Store.assert(edit self, subject: N, relation: R, object: N) -> Change<N, R> {
   spec asserted = Fact { subject, relation, object }
 
   claim every fact: Fact<N, R, N> {
-    @holds(fact) == ((old self).holds(fact) or @is_same_or_inverse(fact, asserted))
+    @holds(fact)
+      == (@is_same_or_inverse(fact, asserted)
+        or ((old self).holds(fact) and not @gives_way(fact, asserted)))
   }
 
-  claim lists_gains(result, old self, self)
+  claim lists_gains(result.added, old self, self)
+  claim lists_gains(result.removed, self, old self)
   claim @has_rules_of(old self)
 
-  if @has(subject, relation, object) { return [] }
+  if @has(subject, relation, object) { return Change { added: [], removed: [] } }
 
-  pair = @with_inverse(subject, relation, object)
+  var removed = @make_room(subject, relation)
+  if @inverse_of(relation) is some(inverse) { removed.append(@make_room(object, inverse)) }
+
+  added = @with_inverse(subject, relation, object)
   _ = @triples.add(subject, relation, object)
   if @inverses.get(relation) is some(inverse) { _ = @triples.add(object, inverse, subject) }
-  pair
+  Change { added, removed }
+}
+
+// Retracts the subject's value if the relation is single-valued, and returns the facts that went.
+fn Store.make_room(edit self, subject: N, relation: R) -> List<Fact<N, R, N>> {
+  claim every fact: Fact<N, R, N> {
+    @holds(fact) == ((old self).holds(fact) and not @occupies(fact, subject, relation))
+  }
+
+  claim lists_gains(result, self, old self)
+  claim @has_rules_of(old self)
+
+  if not @is_single_valued(relation) { return [] }
+  values = @find(subject, relation)
+  prove every o: N {
+    if @has(subject, relation, o) { values.has(Fact { subject, relation, object: o }) }
+  }
+
+  value = values.first() else return []
+  prove values.has(value)
+  @retract(subject, relation, value.object)
 }
 
 // Removes a fact and its inverse, and returns them. If the fact isn't there, nothing changes.
@@ -126,23 +172,19 @@ fn Store.with_inverse(self, subject: N, relation: R, object: N) -> List<Fact<N, 
 // there gain their inverses, which are returned. A declaration that's refused changes nothing.
 pub fn Store.declare_inverse(edit self, relation: R, inverse: R) -> List<Fact<N, R, N>>
     fails Conflict<N, R> {
-  claim fails
-    == ((old self).has_other_inverse(relation, inverse)
-      or (old self).has_other_inverse(inverse, relation))
+  claim succeeds
+    == ((old self).allows_inverse(relation, inverse)
+      and (old self).allows_inverse(inverse, relation))
   claim if fails { identical(self, old self) }
   claim if succeeds {
-    every r: R {
-      @inverse_of(r)
-        == if r == relation {
-          some(inverse)
-        } else if r == inverse {
-          some(relation)
-        } else {
-          (old self).inverse_of(r)
-        }
-    }
+    @inverse_of(relation) == inverse and @inverse_of(inverse) == relation
   }
 
+  claim every r: R {
+    r == relation or r == inverse or @inverse_of(r) == (old self).inverse_of(r)
+  }
+
+  claim identical(@single_valued, old @single_valued)
   claim if succeeds {
     every s: N, r: R, o: N {
       @has(s, r, o)
@@ -185,7 +227,7 @@ pub fn Store.declare_symmetric(edit self, relation: R) -> List<Fact<N, R, N>> fa
 // Returns the facts of `relation` that would follow from those of `inverse`, or fails if `relation`
 // can't have that inverse.
 fn Store.facts_implied(self, relation: R, inverse: R) -> List<Fact<N, R, N>> fails Conflict<N, R> {
-  claim fails == @has_other_inverse(relation, inverse)
+  claim succeeds == @allows_inverse(relation, inverse)
   claim if succeeds {
     every fact: Fact<N, R, N> {
       result.has(fact) == (fact.relation == relation and @has(fact.object, inverse, fact.subject))
@@ -202,7 +244,54 @@ fn Store.facts_implied(self, relation: R, inverse: R) -> List<Fact<N, R, N>> fai
     if fact.relation == relation and known.has(turned(fact, inverse)) { implied.has(fact) }
   }
 
+  if @is_single_valued(relation) { check_one_value_each(@find(relation: relation) + implied) }
   implied
+}
+
+// Declares that a subject has at most one object for this relation. It's refused, and nothing
+// changes, if some subject already has two.
+pub fn Store.declare_single_valued(edit self, relation: R) fails Conflict<N, R> {
+  claim succeeds == every s: N, a: N, b: N {
+    if @has(s, relation, a) and @has(s, relation, b) { a == b }
+  }
+
+  claim if fails { identical(self, old self) }
+  claim identical(@triples, old @triples) and identical(@inverses, old @inverses)
+  claim if succeeds {
+    every r: R {
+      @is_single_valued(r) == (r == relation or (old self).is_single_valued(r))
+    }
+  }
+
+  values = @find(relation: relation)
+  prove every s: N, o: N {
+    @has(s, relation, o) == values.has(Fact { subject: s, relation, object: o })
+  }
+
+  prove every fact in values { fact.relation == relation and @holds(fact) }
+  check_one_value_each(values)
+  @single_valued.add(relation)
+}
+
+// Fails if two of the facts have the same subject and different objects.
+fn check_one_value_each<N: Key + Copy + Owned, R: Copy + Owned>(facts: [Fact<N, R, N>])
+    fails Conflict<N, R> {
+  claim succeeds == every a in facts {
+    every b in facts {
+      if a.subject == b.subject { a.object == b.object }
+    }
+  }
+
+  var first_at = Map<N, Int>()
+  for at, fact in facts {
+    invariant every subject, i in first_at { 0 <= i < at and facts[i].subject == subject }
+    invariant every i in 0..at {
+      first_at.get(facts[i].subject) is some(j) and facts[j].object == facts[i].object
+    }
+
+    first = facts[first_at.get_or_insert(fact.subject, at)]
+    if first.object != fact.object { fail :two_values(first, fact) }
+  }
 }
 
 // Returns a fact with its two ends swapped, under another relation.
@@ -221,12 +310,32 @@ pub spec fn Store.is_same_or_inverse(self, a: Fact<N, R, N>, b: Fact<N, R, N>) -
     or (a.subject == b.object and a.object == b.subject and @inverse_of(b.relation) == a.relation)
 }
 
-pub spec fn Store.has_other_inverse(self, relation: R, inverse: R) -> Bool {
-  @inverse_of(relation) is some(other) and other != inverse
+// Whether `fact` is the subject's value for a single-valued relation, or is that value's inverse.
+pub spec fn Store.occupies(self, fact: Fact<N, R, N>, subject: N, relation: R) -> Bool {
+  @is_single_valued(relation)
+    and ((fact.subject == subject and fact.relation == relation)
+      or (fact.object == subject and @inverse_of(relation) == fact.relation))
+}
+
+// Whether `fact` is in a place that `newer` or its inverse needs.
+pub spec fn Store.gives_way(self, fact: Fact<N, R, N>, newer: Fact<N, R, N>) -> Bool {
+  @occupies(fact, newer.subject, newer.relation)
+    or (@inverse_of(newer.relation) is some(inverse) and @occupies(fact, newer.object, inverse))
+}
+
+// Whether `relation` has no other inverse, and could take the facts that `inverse` implies.
+pub spec fn Store.allows_inverse(self, relation: R, inverse: R) -> Bool {
+  (@inverse_of(relation) is none or @inverse_of(relation) == inverse)
+    and (not @is_single_valued(relation) or every s: N, a: N, b: N {
+      if (@has(s, relation, a) or @has(a, inverse, s))
+          and (@has(s, relation, b) or @has(b, inverse, s)) {
+        a == b
+      }
+    })
 }
 
 pub spec fn Store.has_rules_of(self, other: Store<N, R>) -> Bool {
-  identical(@inverses, other.inverses)
+  identical(@inverses, other.inverses) and identical(@single_valued, other.single_valued)
 }
 
 // Whether `report` has each fact that's in `after` but not in `before`, once, and no other.

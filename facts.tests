@@ -7,8 +7,8 @@ fn said(facts: [Fact<Text, Text, Text>]) -> List<Text> {
 
 test "a fact is stored once, and can be found by any of its parts" {
   var world = World.new()
-  expect said(world.assert("key", "opens", "door")) == ["key opens door"]
-  expect world.assert("key", "opens", "door").is_empty()
+  expect said(world.assert("key", "opens", "door").added) == ["key opens door"]
+  expect world.assert("key", "opens", "door").added.is_empty()
   _ = world.assert("key", "opens", "chest")
   _ = world.assert("axe", "opens", "door")
 
@@ -24,8 +24,9 @@ test "a fact is stored once, and can be found by any of its parts" {
 test "a fact and its inverse appear and disappear together, from either side" {
   var world = World.new()
   _ = world.declare_inverse("opens", "yields to")
-  expect said(world.assert("key", "opens", "door")) == ["key opens door", "door yields to key"]
-  expect world.assert("door", "yields to", "key").is_empty()
+  expect said(world.assert("key", "opens", "door").added)
+    == ["key opens door", "door yields to key"]
+  expect world.assert("door", "yields to", "key").added.is_empty()
   expect said(world.retract("door", "yields to", "key")) == ["door yields to key", "key opens door"]
   expect world.size() == 0
 }
@@ -33,8 +34,9 @@ test "a fact and its inverse appear and disappear together, from either side" {
 test "a symmetric fact about one node is its own inverse" {
   var world = World.new()
   _ = world.declare_symmetric("adjoins")
-  expect said(world.assert("hall", "adjoins", "den")) == ["hall adjoins den", "den adjoins hall"]
-  expect said(world.assert("maze", "adjoins", "maze")) == ["maze adjoins maze"]
+  expect said(world.assert("hall", "adjoins", "den").added)
+    == ["hall adjoins den", "den adjoins hall"]
+  expect said(world.assert("maze", "adjoins", "maze").added) == ["maze adjoins maze"]
   expect said(world.retract("maze", "adjoins", "maze")) == ["maze adjoins maze"]
 }
 
@@ -58,4 +60,75 @@ test "a relation has only one inverse" {
   expect world.declare_inverse("owns", "held by") fails :has_inverse("held by", "holds")
   expect world.declare_symmetric("holds") fails :has_inverse("holds", "held by")
   expect world.inverse_of("owns") is none and world.size() == 1
+}
+
+test "a new value for a single-valued relation replaces the old one" {
+  var world = World.new()
+  world.declare_single_valued("is in")
+  _ = world.assert("key", "is in", "hall")
+  _ = world.assert("map", "is in", "hall")
+
+  change = world.assert("key", "is in", "den")
+  expect said(change.added) == ["key is in den"] and said(change.removed) == ["key is in hall"]
+  expect world.assert("key", "is in", "den") == Change { added: [], removed: [] }
+  expect said(world.find()) == ["key is in den", "map is in hall"]
+}
+
+test "a value is replaced even when it's asserted through the inverse" {
+  var world = World.new()
+  _ = world.declare_inverse("holds", "held by")
+  world.declare_single_valued("held by")
+  _ = world.assert("Ann", "holds", "key")
+  _ = world.assert("Bob", "holds", "map")
+
+  expect said(world.assert("Bob", "holds", "key").removed) == ["key held by Ann", "Ann holds key"]
+  expect said(world.find(relation: "holds")) == ["Bob holds key", "Bob holds map"]
+}
+
+test "a new pairing ends both old ones, and reports all four facts" {
+  var world = World.new()
+  _ = world.declare_symmetric("with")
+  world.declare_single_valued("with")
+  _ = world.assert("Ann", "with", "Bob")
+  _ = world.assert("Cy", "with", "Di")
+
+  expect said(world.assert("Ann", "with", "Cy").removed)
+    == ["Ann with Bob", "Bob with Ann", "Cy with Di", "Di with Cy"]
+  expect said(world.assert("Ann", "with", "Ann").removed) == ["Ann with Cy", "Cy with Ann"]
+  expect said(world.find()) == ["Ann with Ann"]
+}
+
+test "a relation that has two values can't be made single-valued" {
+  var world = World.new()
+  _ = world.assert("key", "is in", "hall")
+  _ = world.assert("key", "is in", "den")
+
+  expect world.declare_single_valued("is in") fails :two_values(
+    Fact { object: "den", .. },
+    Fact { object: "hall", .. },
+  )
+  expect not world.is_single_valued("is in") and world.size() == 2
+}
+
+test "an inverse is refused if it would give a single-valued relation a second value" {
+  var world = World.new()
+  world.declare_single_valued("held by")
+  _ = world.assert("Ann", "holds", "key")
+  _ = if each(true, false) {
+    world.assert("Bob", "holds", "key")
+  } else {
+    world.assert("key", "held by", "Bob")
+  }
+
+  expect world.declare_inverse("holds", "held by") fails :two_values(_, _)
+  expect world.inverse_of("holds") is none and world.size() == 2
+}
+
+test "a conflict says what's in the way" {
+  hall = Fact<Text, Text, Text> { subject: "key", relation: "is in", object: "hall" }
+  two_values: Conflict<Text, Text> = :two_values(hall, Fact { ..hall, object: "den" })
+  has_inverse: Conflict<Text, Text> = :has_inverse("holds", "held by")
+
+  expect "{two_values}" == `"key" would have two values for "is in": "hall" and "den"`
+  expect "{has_inverse}" == `the inverse of "holds" is already "held by"`
 }
