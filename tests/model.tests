@@ -1,0 +1,118 @@
+// Compares a Store with a slow model that's written from the spec's words, and shares no code with
+// it.
+
+import facts { Store }
+
+// With so few values, random steps often collide.
+type Node = Int where 0 <= it <= 2
+type Relation = Int where 0 <= it <= 2
+
+type Step =
+  | assert(Node, Relation, Node)
+  | retract(Node, Relation, Node)
+  | declare_inverse(Relation, Relation)
+  | declare_symmetric(Relation)
+  | declare_single_valued(Relation)
+
+type Triple = (Int, Int, Int)
+
+data Model {
+  triples: Set<Triple> = Set(),
+  inverses: Set<(Int, Int)> = Set(),
+  single_valued: Set<Int> = Set(),
+}
+
+// The triple, with whatever the declared inverses say comes with it.
+fn Model.companions(self, triple: Triple) -> List<Triple> {
+  (s, r, o) = triple
+  [triple].list() + @inverses.filter_map(((a, b)) => if a == r { some((o, b, s)) } else { none })
+}
+
+fn Model.are_rivals(self, a: Triple, b: Triple) -> Bool {
+  @single_valued.has(a.1) and a.0 == b.0 and a.1 == b.1 and a.2 != b.2
+}
+
+// Returns the model after a step, or none if the step has to be refused.
+fn Model.after(self, step: Step) -> Model? {
+  var next = self
+  match step {
+    :assert(s, r, o) => {
+      newcomers = @companions((s, r, o))
+      next.triples.retain(
+        triple => not @companions(triple).any(a => newcomers.any(b => @are_rivals(a, b)))
+      )
+      next.triples.extend(newcomers)
+    }
+    :retract(s, r, o) => next.triples.retain(triple => not @companions(triple).has((s, r, o)))
+    :declare_inverse(a, b) => {
+      next.inverses.extend([(a, b), (b, a)])
+      for triple in @triples { next.triples.extend(next.companions(triple)) }
+    }
+    :declare_symmetric(r) => return @after(:declare_inverse(r, r))
+    :declare_single_valued(r) => next.single_valued.add(r)
+  }
+
+  has_two_inverses = next.inverses.any(a => next.inverses.any(b => a.0 == b.0 and a.1 != b.1))
+  has_two_values = next.triples.any(a => next.triples.any(b => next.are_rivals(a, b)))
+  if has_two_inverses or has_two_values { none } else { next }
+}
+
+// Takes a step, and returns what the store reported, or none if it refused.
+fn take_step(edit store: Store<Int, Int>, step: Step) -> facts.Change<Int, Int>? {
+  var change = facts.Change<Int, Int> { added: [], removed: [] }
+  match step {
+    :assert(s, r, o) => change = store.assert(s, r, o)
+    :retract(s, r, o) => change.removed = store.retract(s, r, o)
+    :declare_inverse(a, b) => change.added = store.declare_inverse(a, b) catch _ { return none }
+    :declare_symmetric(r) => change.added = store.declare_symmetric(r) catch _ { return none }
+    :declare_single_valued(r) => store.declare_single_valued(r) catch _ { return none }
+  }
+
+  change
+}
+
+fn sorted_triples(found: [facts.Fact<Int, Int, Int>]) -> List<Triple> {
+  found.map(fact => (fact.subject, fact.relation, fact.object)).sorted()
+}
+
+fn expect_agreement(steps: [Step]) {
+  var store = Store<Int, Int>.new(), model = Model {}
+  for step in steps {
+    next = model.after(step)
+    report = take_step(edit store, step)
+    expect (report is none) == (next is none)
+    if next is some(after) and report is some(change) {
+      expect sorted_triples(change.added) == after.triples.difference(model.triples).keys().sorted()
+      expect sorted_triples(change.removed)
+        == model.triples.difference(after.triples).keys().sorted()
+      model = after
+    }
+
+    // Between them, these lookups read all of each index.
+    all = model.triples.keys().sorted()
+    expect sorted_triples(store.find()) == all and store.size() == all.size
+    for n in 0..=2 {
+      expect sorted_triples(store.find(relation: n)) == all.filter(triple => triple.1 == n)
+      expect sorted_triples(store.find(object: n)) == all.filter(triple => triple.2 == n)
+    }
+  }
+}
+
+test "a store agrees with the model, and reports every fact that comes or goes" (
+  steps: List<Step>,
+) {
+  expect_agreement(steps)
+}
+
+// Random steps seldom build the state in which one assertion removes four facts.
+test "it agrees on every short run of assertions, under each kind of declaration" {
+  var steps: List<Step> = []
+  if each(true, false) { steps.push(:declare_single_valued(0)) }
+  if each(true, false) { steps.push(:declare_single_valued(1)) }
+  if each(true, false) { steps.push(:declare_inverse(0, each(0, 1))) }
+
+  steps.push(:assert(0, 0, 1))
+  steps.push(:assert(each(0..3), each(0, 1), each(0..3)))
+  steps.push(:assert(each(0..3), each(0, 1), each(0..3)))
+  expect_agreement(steps)
+}
