@@ -3,10 +3,14 @@
 pub module
 
 import ./index { has_no_repeats }
+import ./tree
 import ./triples { matches }
 
 pub type Fact<S, R, O> = triples.Fact<S, R, O>
 pub type Triples<S, R, O> = triples.Triples<S, R, O>
+pub type Step<R> = tree.Step<R>
+pub type Tree<N, R> = tree.Tree<N, R>
+pub type Branch<N, R> = tree.Branch<N, R>
 
 // A set of facts that keeps to what's been declared about its relations. Subjects and objects are
 // both nodes, of type N, since an inverse swaps them.
@@ -89,6 +93,19 @@ pub fn Store.count(self, subject: N? = none, relation: R? = none, object: N? = n
   claim result == @find(subject, relation, object).size
 
   @triples.count(subject, relation, object)
+}
+
+// Follows each step's relation from `start`, then that step's own steps from each node that it
+// reaches, and so on. A node that's reached in several ways is in the tree once for each.
+pub fn Store.follow(self, start: N, steps: [Step<R>]) -> Tree<N, R> {
+  claim result.node == start and tree.is_complete(result, @triples, steps)
+
+  tree.follow(@triples, start, steps)
+}
+
+// Makes a step for `follow`, as in `via("holds", [via("opens")])`.
+pub fn via<R: Owned>(take relation: R, take then: List<Step<R>> = []) -> Step<R> {
+  Step { relation, then }
 }
 
 // Returns the relation's declared inverse, which for a symmetric relation is itself.
