@@ -2,6 +2,8 @@
 
 pub module
 
+must only panic explicitly
+
 import ./index { has_no_repeats }
 import ./tree
 import ./triples { matches }
@@ -128,6 +130,19 @@ pub fn Store.assert(edit self, subject: N, relation: R, object: N) -> Change<N, 
   claim lists_gains(result.removed, self, old self)
   claim @has_rules_of(old self)
 
+  // Whatever the rules, the newest fact wins, and facts about other nodes are safe.
+  claim @has(subject, relation, object)
+  claim every s: N, r: R, o: N {
+    if s != subject and s != object and o != subject and o != object {
+      @has(s, r, o) == (old self).has(s, r, o)
+    }
+  }
+
+  // Nothing is lost unless a single-valued relation is involved.
+  claim result.removed.is_empty()
+    or @is_single_valued(relation)
+    or (@inverse_of(relation) is some(inverse) and @is_single_valued(inverse))
+
   if @has(subject, relation, object) { return Change { added: [], removed: [] } }
 
   var removed = @make_room(subject, relation)
@@ -236,7 +251,17 @@ pub fn Store.declare_inverse(edit self, relation: R, inverse: R) -> List<Fact<N,
 
 // Declares that `a relation b` holds exactly when `b relation a` does, as `declare_inverse` would.
 pub fn Store.declare_symmetric(edit self, relation: R) -> List<Fact<N, R, N>> fails Conflict<N, R> {
-  claim if succeeds { @inverse_of(relation) == relation }
+  claim succeeds == (old self).allows_inverse(relation, relation)
+  claim if fails { identical(self, old self) }
+  claim if succeeds {
+    @inverse_of(relation) == relation and lists_gains(result, old self, self)
+  }
+
+  claim if succeeds {
+    every s: N, r: R, o: N {
+      @has(s, r, o) == ((old self).has(s, r, o) or (r == relation and (old self).has(o, r, s)))
+    }
+  }
 
   @declare_inverse(relation, relation)
 }
