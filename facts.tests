@@ -1,9 +1,7 @@
 type World = Store<Text, Text>
 
 // Writes facts as sentences, so that a test can be read aloud.
-fn said(facts: [Fact<Text, Text, Text>]) -> List<Text> {
-  facts.map(fact => "{fact.subject} {fact.relation} {fact.object}")
-}
+fn said(facts: [Fact<Text, Text, Text>]) -> List<Text> { facts.map(fact => "{fact}") }
 
 test "a fact is stored once, and can be found by any of its parts" {
   var world = World.new()

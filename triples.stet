@@ -6,6 +6,10 @@ import ./index { Index, fits, has_no_repeats }
 pub data Fact<S, R, O> { subject: S, relation: R, object: O }
 Fact is Ordered
 
+pub Fact<S: Shown, R: Shown, O: Shown> is Shown {
+  fn text(self) -> Text { "{@subject} {@relation} {@object}" }
+}
+
 // Each index starts one part further round than the last. So whichever parts a lookup gives, one of
 // the indexes starts with just those.
 pub type Triples<S: Key + Ordered + Copy + Owned, R: Key + Ordered + Copy + Owned, O: Key + Ordered + Copy + Owned> {
