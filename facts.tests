@@ -130,3 +130,14 @@ test "a conflict says what's in the way" {
   expect "{two_values}" == `"key" would have two values for "is in": "hall" and "den"`
   expect "{has_inverse}" == `the inverse of "holds" is already "held by"`
 }
+
+data Square { row: Int, column: Int }
+Square is Ordered
+
+test "nodes and relations can be of any ordered type" {
+  var board = Store<Square, (Int, Int)>.new()
+  _ = board.declare_inverse((0, 1), (0, -1))
+  _ = board.assert(Square { row: 2, column: 3 }, (0, 1), Square { row: 2, column: 4 })
+
+  expect board.find(relation: (0, -1)).map(fact => fact.object) == [Square { row: 2, column: 3 }]
+}
