@@ -75,7 +75,7 @@ pub fn Index.find(self, first: A?, second: B?, third: C?) -> List<(A, B, C)> {
   }
 
   claim has_no_repeats(result)
-  claim result.size == @count(first, second, third)
+  claim result.size == @stretch(first, second, third).entries().size
 
   rows = @stretch(first, second, third)
   proof rows.is_ascending_when_valid()
@@ -90,6 +90,8 @@ pub fn Index.find(self, first: A?, second: B?, third: C?) -> List<(A, B, C)> {
 
 pub fn Index.count(self, first: A?, second: B?, third: C?) -> Int {
   proved require has_blanks_last(first, second, third)
+
+  claim result == @stretch(first, second, third).entries().size
 
   @stretch(first, second, third).count()
 }
