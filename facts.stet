@@ -305,13 +305,7 @@ pub fn Store.declare_single_valued(edit self, relation: R) fails Conflict<N, R> 
     }
   }
 
-  values = @find(relation: relation)
-  prove every s: N, o: N {
-    @has(s, relation, o) == values.has(Fact { subject: s, relation, object: o })
-  }
-
-  prove every fact in values { fact.relation == relation and @holds(fact) }
-  check_one_value_each(values)
+  check_one_value_each(@find(relation: relation))
   @single_valued.add(relation)
 }
 

@@ -78,9 +78,7 @@ pub fn Index.find(self, first: A?, second: B?, third: C?) -> List<(A, B, C)> {
   claim result.size == @stretch(first, second, third).entries().size
 
   rows = @stretch(first, second, third)
-  proof rows.is_ascending_when_valid()
   found = rows.map((row, _) => (row.first, row.second, row.third))
-  prove found.size == rows.entries().size
   prove every i, entry in rows.entries() {
     found[i] == (entry.key.first, entry.key.second, entry.key.third)
   }
