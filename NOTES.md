@@ -19,3 +19,12 @@
 5. No fact comes or goes without my being told, and none goes unless my edit called for it.
 6. A declaration that's refused changes nothing.
 7. A walk's tree has everything that my relations lead to and nothing else, even if the facts loop.
+
+## Other rules
+- Asserting a fact that's there, retracting one that isn't, or repeating a declaration changes
+  nothing and reports nothing.
+- A fact and its inverse count as two. A symmetric fact about a node and itself counts as one.
+- A report lists a fact before its inverse, and the subject's old value before the object's.
+- A step that leads nowhere leaves an empty branch, so `branches[i]` always belongs to `steps[i]`. A
+  printed tree leaves such a branch out.
+- A branch's trees are in ascending order of node.
