@@ -20,6 +20,48 @@ fn timed<E>(what: Str, work: fn() fails E) fails E {
   Console.print("{what}: {(Clock.monotonic() - start).ms()} ms")
 }
 
+// Repeats a lookup that matches few facts. It takes a small part of the limit if it reads just
+// those, and many times the limit if it reads a whole index.
+fn check_quick(what: Str, expected: Int, limit: Duration, look_up: fn() -> Int) {
+  start = Clock.monotonic()
+  for _ in 0..10_000 {
+    check(what, look_up(), expected)
+    if Clock.monotonic() - start > limit {
+      Log.line("{what} took more than {limit}")
+      panic("a lookup reads more than it returns")
+    }
+  }
+}
+
+// Tries `find` and `count` with each choice of parts, on a fact that has no part in common with any
+// other. The limit comes from the time to find everything, so that it suits any machine.
+fn check_every_pattern(edit world: Store<Text, Text>) {
+  _ = world.assert("lever", "lifts", "gate")
+  start = Clock.monotonic()
+  check("everything", world.find().size, world.size())
+  limit = (Clock.monotonic() - start) * 20
+
+  subjects: List<Text?> = [none, "lever"]
+  relations: List<Text?> = [none, "lifts"]
+  objects: List<Text?> = [none, "gate"]
+  for s in subjects {
+    for r in relations {
+      for o in objects {
+        pattern = "({s else "_"}, {r else "_"}, {o else "_"})"
+        if s is none and r is none and o is none {
+          // Counting doesn't visit the facts, so it's quick even if they all match.
+          check_quick("count{pattern}", world.size(), limit, () => world.count())
+        } else {
+          check_quick("find{pattern}", 1, limit, () => world.find(s, r, o).size)
+          check_quick("count{pattern}", 1, limit, () => world.count(s, r, o))
+        }
+      }
+    }
+  }
+
+  _ = world.retract("lever", "lifts", "gate")
+}
+
 fn main() {
   var world = Store<Text, Text>.new()
   timed("assert 600,000 plain facts", () => {
@@ -33,8 +75,16 @@ fn main() {
   })
 
   check("size", world.size(), 1_000_000)
+  timed("find and count 10,000 times by every pattern", () => check_every_pattern(edit world))
   timed("look up 400,000 values", () => {
     for n in 0..items { check("places", world.find(item(n), "is in").size, 1) }
+  })
+
+  timed("find and count by each room as an object", () => {
+    for n in 0..rooms {
+      check("found", world.find(object: room(n)).size, items / rooms)
+      check("counted", world.count(object: room(n)), items / rooms)
+    }
   })
 
   timed("replace 100,000 values", () => {
