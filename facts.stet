@@ -6,7 +6,7 @@ must only panic explicitly
 
 import ./index { has_no_repeats }
 import ./tree
-import ./triples { matches }
+import ./triples { matches, reads_one_stretch }
 
 pub type Fact<S, R, O> = triples.Fact<S, R, O>
 pub type Triples<S, R, O> = triples.Triples<S, R, O>
@@ -86,6 +86,7 @@ pub fn Store.find(
   }
 
   claim has_no_repeats(result)
+  claim reads_one_stretch<N, R, N>(result.size)
 
   @triples.find(subject, relation, object)
 }
@@ -93,6 +94,7 @@ pub fn Store.find(
 // Returns how many facts `find` would, without copying or visiting them.
 pub fn Store.count(self, subject: N? = none, relation: R? = none, object: N? = none) -> Int {
   claim result == @find(subject, relation, object).size
+  claim reads_one_stretch<N, R, N>(result)
 
   @triples.count(subject, relation, object)
 }

@@ -1,5 +1,6 @@
 // One ordering of a set of triples, in which those that start alike are next to each other.
 
+import cost
 import sorted { Iter, SortedMap }
 
 // A part can be of any ordered type, so there's no least or greatest value to bound a search with.
@@ -91,7 +92,15 @@ pub fn Index.count(self, first: A?, second: B?, third: C?) -> Int {
 
   claim result == @stretch(first, second, third).entries().size
 
-  @stretch(first, second, third).count()
+  size_of(@stretch(first, second, third))
+}
+
+// The map counts a block at a time. No block is empty, so that's at most a step for each row.
+fn size_of<K: Key + Ordered>(rows: Iter<K, ()>) -> Int {
+  claim if rows.is_valid() { result == rows.entries().size }
+  claim if rows.is_valid() { cost.steps() <= result + 1 }
+
+  rows.count()
 }
 
 // Returns the rows that start with the given parts, by searching for the two ends of their stretch.

@@ -111,6 +111,7 @@ pub fn Triples.find(
   }
 
   claim has_no_repeats(result)
+  claim reads_one_stretch<S, R, O>(result.size)
 
   match order_for(subject is not none, relation is not none, object is not none) {
     :by_subject => @by_subject.find(subject, relation, object)
@@ -125,6 +126,7 @@ pub fn Triples.find(
 // Returns how many facts `find` would, without copying or visiting them.
 pub fn Triples.count(self, subject: S? = none, relation: R? = none, object: O? = none) -> Int {
   claim result == @find(subject, relation, object).size
+  claim reads_one_stretch<S, R, O>(result)
 
   match order_for(subject is not none, relation is not none, object is not none) {
     :by_subject => @by_subject.count(subject, relation, object)
@@ -140,4 +142,14 @@ pub spec fn matches<S: Equal, R: Equal, O: Equal>(
   object: O?,
 ) -> Bool {
   fits(subject, fact.subject) and fits(relation, fact.relation) and fits(object, fact.object)
+}
+
+// Whether the call took just one stretch, from just one index, and that stretch had `size` rows.
+pub spec fn reads_one_stretch<S: Key + Ordered + Copy + Owned, R: Key + Ordered + Copy + Owned, O: Key + Ordered + Copy + Owned>(
+  size: Int,
+) -> Bool {
+  Index.stretch.calls.size == 1
+    and (every Index<S, R, O>.stretch returned rows { rows.entries().size == size })
+    and (every Index<R, O, S>.stretch returned rows { rows.entries().size == size })
+    and (every Index<O, S, R>.stretch returned rows { rows.entries().size == size })
 }
