@@ -35,6 +35,9 @@ pub type Store<N: Key + Ordered + Copy + Owned, R: Key + Ordered + Copy + Owned>
     if @single_valued.has(r) and @triples.has(s, r, a) and @triples.has(s, r, b) { a == b }
   }
 
+  // A declaration is permanent, whatever is called next.
+  claim every pub method { @keeps_rules_of(old self) }
+
 // What asserting a fact did.
 pub data Change<N, R> {
   added: List<Fact<N, R, N>>,    // The fact and then its inverse, unless they were already there.
@@ -259,6 +262,8 @@ pub fn Store.declare_symmetric(edit self, relation: R) -> List<Fact<N, R, N>> fa
     @inverse_of(relation) == relation and lists_gains(result, old self, self)
   }
 
+  claim every r: R { r == relation or @inverse_of(r) == (old self).inverse_of(r) }
+  claim identical(@single_valued, old @single_valued)
   claim if succeeds {
     every s: N, r: R, o: N {
       @has(s, r, o) == ((old self).has(s, r, o) or (r == relation and (old self).has(o, r, s)))
@@ -374,6 +379,14 @@ pub spec fn Store.allows_inverse(self, relation: R, inverse: R) -> Bool {
 
 pub spec fn Store.has_rules_of(self, other: Store<N, R>) -> Bool {
   identical(@inverses, other.inverses) and identical(@single_valued, other.single_valued)
+}
+
+// Whether all that was declared of `earlier` is still declared.
+pub spec fn Store.keeps_rules_of(self, earlier: Store<N, R>) -> Bool {
+  every r: R {
+    (earlier.inverse_of(r) is none or @inverse_of(r) == earlier.inverse_of(r))
+      and (not earlier.is_single_valued(r) or @is_single_valued(r))
+  }
 }
 
 // Whether `report` has each fact that's in `after` but not in `before`, once, and no other.

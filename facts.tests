@@ -60,6 +60,18 @@ test "a relation has only one inverse" {
   expect world.inverse_of("owns") is none and world.size() == 1
 }
 
+test "a declaration keeps the earlier ones" {
+  var world = World.new()
+  _ = world.declare_inverse("holds", "held by")
+  world.declare_single_valued("held by")
+  _ = world.declare_symmetric("adjoins")
+  _ = world.declare_inverse("opens", "yields to")
+  world.declare_single_valued("is in")
+
+  expect world.inverse_of("holds") == "held by" and world.inverse_of("held by") == "holds"
+  expect world.inverse_of("adjoins") == "adjoins" and world.is_single_valued("held by")
+}
+
 test "a new value for a single-valued relation replaces the old one" {
   var world = World.new()
   world.declare_single_valued("is in")

@@ -88,6 +88,13 @@ fn expect_agreement(steps: [Step]) {
       model = after
     }
 
+    for r in 0..=2 {
+      expect store.is_single_valued(r) == model.single_valued.has(r)
+      for other in 0..=2 {
+        expect (store.inverse_of(r) == other) == model.inverses.has((r, other))
+      }
+    }
+
     // Between them, these lookups read all of each index.
     all = model.triples.keys().sorted()
     expect sorted_triples(store.find()) == all and store.size() == all.size
