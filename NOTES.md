@@ -25,6 +25,8 @@
   nothing and reports nothing.
 - A fact and its inverse count as two. A symmetric fact about a node and itself counts as one.
 - A report lists a fact before its inverse, and the subject's old value before the object's.
+- A declaration's report lists the first relation's new facts and then the second's, each in
+  ascending order of subject and then object.
 - A step that leads nowhere leaves an empty branch, so `branches[i]` always belongs to `steps[i]`. A
   printed tree leaves such a branch out.
 - A branch's trees are in ascending order of node.

@@ -57,6 +57,41 @@ fn Model.after(self, step: Step) -> Model? {
   if has_two_inverses or has_two_values { none } else { next }
 }
 
+// The facts that a step could report as added, in the order that NOTES.md gives.
+fn Model.order_of_gains(self, step: Step) -> List<Triple> {
+  match step {
+    :assert(s, r, o) => @companions((s, r, o))
+    :declare_inverse(a, b) => @search(none, a, none).sorted() + @search(none, b, none).sorted()
+    :declare_symmetric(r) => @search(none, r, none).sorted()
+    :retract(_, _, _) | :declare_single_valued(_) => []
+  }
+}
+
+// The same, for those that it could report as removed.
+fn Model.order_of_losses(self, step: Step) -> List<Triple> {
+  match step {
+    :assert(s, r, o) => @companions((s, r, o))
+      .flat_map(newcomer => @triples.filter(triple => @are_rivals(triple, newcomer)).keys())
+      .flat_map(rival => @companions(rival))
+    :retract(s, r, o) => @companions((s, r, o))
+    :declare_inverse(_, _) | :declare_symmetric(_) | :declare_single_valued(_) => []
+  }
+}
+
+// The facts that match, in the order that README.md gives.
+fn Model.search(self, s: Int?, r: Int?, o: Int?) -> List<Triple> {
+  found = @triples.keys()
+    .filter(t => (s is none or s == t.0) and (r is none or r == t.1) and (o is none or o == t.2))
+
+  if s is none and r is not none {
+    found.sorted_by(t => (t.1, t.2, t.0))
+  } else if r is none and o is not none {
+    found.sorted_by(t => (t.2, t.0, t.1))
+  } else {
+    found.sorted()
+  }
+}
+
 // Takes a step, and returns what the store reported, or none if it refused.
 fn take_step(edit store: Store<Int, Int>, step: Step) -> facts.Change<Int, Int>? {
   var change = facts.Change<Int, Int> { added: [], removed: [] }
@@ -71,9 +106,15 @@ fn take_step(edit store: Store<Int, Int>, step: Step) -> facts.Change<Int, Int>?
   change
 }
 
-fn sorted_triples(found: [facts.Fact<Int, Int, Int>]) -> List<Triple> {
-  found.map(fact => (fact.subject, fact.relation, fact.object)).sorted()
+fn as_triples(found: [facts.Fact<Int, Int, Int>]) -> List<Triple> {
+  found.map(fact => (fact.subject, fact.relation, fact.object))
 }
+
+fn in_order(triples: Set<Triple>, order: [Triple]) -> List<Triple> {
+  triples.keys().sorted_by(triple => order.find(triple) else panic("{triple} has no place"))
+}
+
+const given_or_blank: List<Int?> = [none, 0, 1, 2]
 
 fn expect_agreement(steps: [Step]) {
   var store = Store<Int, Int>.new(), model = Model {}
@@ -82,9 +123,10 @@ fn expect_agreement(steps: [Step]) {
     report = take_step(edit store, step)
     expect (report is none) == (next is none)
     if next is some(after) and report is some(change) {
-      expect sorted_triples(change.added) == after.triples.difference(model.triples).keys().sorted()
-      expect sorted_triples(change.removed)
-        == model.triples.difference(after.triples).keys().sorted()
+      gained = after.triples.difference(model.triples)
+      lost = model.triples.difference(after.triples)
+      expect as_triples(change.added) == in_order(gained, after.order_of_gains(step))
+      expect as_triples(change.removed) == in_order(lost, model.order_of_losses(step))
       model = after
     }
 
@@ -96,11 +138,20 @@ fn expect_agreement(steps: [Step]) {
     }
 
     // Between them, these lookups read all of each index.
-    all = model.triples.keys().sorted()
-    expect sorted_triples(store.find()) == all and store.size() == all.size
+    expect as_triples(store.find()) == model.search(none, none, none)
+    expect store.size() == model.triples.size
     for n in 0..=2 {
-      expect sorted_triples(store.find(relation: n)) == all.filter(triple => triple.1 == n)
-      expect sorted_triples(store.find(object: n)) == all.filter(triple => triple.2 == n)
+      expect as_triples(store.find(relation: n)) == model.search(none, n, none)
+      expect as_triples(store.find(object: n)) == model.search(none, none, n)
+    }
+  }
+
+  for s in given_or_blank {
+    for r in given_or_blank {
+      for o in given_or_blank {
+        expect as_triples(store.find(s, r, o)) == model.search(s, r, o)
+        expect store.count(s, r, o) == model.search(s, r, o).size
+      }
     }
   }
 }
@@ -122,4 +173,15 @@ test "it agrees on every short run of assertions, under each kind of declaration
   steps.push(:assert(each(0..3), each(0, 1), each(0..3)))
   steps.push(:assert(each(0..3), each(0, 1), each(0..3)))
   expect_agreement(steps)
+}
+
+// Random steps seldom leave facts for a late declaration to complete on both sides.
+test "it agrees on a late declaration, whichever facts came before it" {
+  expect_agreement([
+    :assert(2, 0, 1),
+    :assert(0, 1, 2),
+    :assert(each(0..3), each(0, 1), each(0..3)),
+    :assert(each(0..3), each(0, 1), each(0..3)),
+    :declare_inverse(each(0, 1), each(0, 1)),
+  ])
 }
