@@ -6,7 +6,7 @@ must only panic explicitly
 
 import ./index { has_no_repeats }
 import ./tree
-import ./triples { matches, reads_one_stretch }
+import ./triples { is_in_lookup_order, matches, reads_one_stretch }
 
 pub type Fact<S, R, O> = triples.Fact<S, R, O>
 pub type Triples<S, R, O> = triples.Triples<S, R, O>
@@ -89,6 +89,7 @@ pub fn Store.find(
   }
 
   claim has_no_repeats(result)
+  claim is_in_lookup_order(result, subject, relation, object)
   claim reads_one_stretch<N, R, N>(result.size)
 
   @triples.find(subject, relation, object)

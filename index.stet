@@ -76,6 +76,10 @@ pub fn Index.find(self, first: A?, second: B?, third: C?) -> List<(A, B, C)> {
   }
 
   claim has_no_repeats(result)
+  claim every j in 0..result.size {
+    every i in 0..j { result[i] < result[j] }
+  }
+
   claim result.size == @stretch(first, second, third).entries().size
 
   rows = @stretch(first, second, third)

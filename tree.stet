@@ -42,7 +42,7 @@ pub fn follow<N: Key + Ordered + Copy + Owned, R: Key + Ordered + Copy + Owned>(
   Tree { node: start, branches }
 }
 
-// Whether the tree has all that the steps lead to from its node, and nothing else.
+// Whether the tree has all that the steps lead to from its node, in order, and nothing else.
 pub spec fn is_complete<N: Key + Ordered + Copy + Owned, R: Key + Ordered + Copy + Owned>(
   tree: Tree<N, R>,
   triples: Triples<N, R, N>,
@@ -61,6 +61,7 @@ spec fn is_complete_branch<N: Key + Ordered + Copy + Owned, R: Key + Ordered + C
 ) -> Bool {
   branch.relation == step.relation
     and has_each_object(branch.found, triples, start, step.relation)
+    and is_in_order_of_node(branch.found)
     and every child in branch.found { is_complete(child, triples, step.then) }
 }
 
@@ -80,6 +81,12 @@ spec fn has_each_object<N: Key + Ordered + Copy + Owned, R: Key + Ordered + Copy
     and every j in 0..found.size {
       every i in 0..j { found[i].node != found[j].node }
     }
+}
+
+spec fn is_in_order_of_node<N: Ordered, R>(found: [Tree<N, R>]) -> Bool {
+  every j in 0..found.size {
+    every i in 0..j { found[i].node < found[j].node }
+  }
 }
 
 // A tree prints as an outline, with a line for each fact that was followed.

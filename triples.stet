@@ -111,6 +111,7 @@ pub fn Triples.find(
   }
 
   claim has_no_repeats(result)
+  claim is_in_lookup_order(result, subject, relation, object)
   claim reads_one_stretch<S, R, O>(result.size)
 
   match order_for(subject is not none, relation is not none, object is not none) {
@@ -142,6 +143,27 @@ pub spec fn matches<S: Equal, R: Equal, O: Equal>(
   object: O?,
 ) -> Bool {
   fits(subject, fact.subject) and fits(relation, fact.relation) and fits(object, fact.object)
+}
+
+// Whether the facts are in the order that README.md gives for a lookup with these parts.
+pub spec fn is_in_lookup_order<S: Ordered, R: Ordered, O: Ordered>(
+  facts: [Fact<S, R, O>],
+  subject: S?,
+  relation: R?,
+  object: O?,
+) -> Bool {
+  every j, b in facts {
+    every i in 0..j {
+      a = facts[i]
+      if subject is none and relation is not none {
+        (a.relation, a.object, a.subject) < (b.relation, b.object, b.subject)
+      } else if relation is none and object is not none {
+        (a.object, a.subject, a.relation) < (b.object, b.subject, b.relation)
+      } else {
+        (a.subject, a.relation, a.object) < (b.subject, b.relation, b.object)
+      }
+    }
+  }
 }
 
 // Whether the call took just one stretch, from just one index, and that stretch had `size` rows.
