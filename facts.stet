@@ -136,6 +136,10 @@ pub fn Store.assert(edit self, subject: N, relation: R, object: N) -> Change<N, 
   claim lists_gains(result.removed, self, old self)
   claim @has_rules_of(old self)
 
+  // A fact is listed before its inverse, and the subject's old value before the object's.
+  claim result.added.is_empty() or result.added[0] == asserted
+  claim @is_in_report_order(result.removed, asserted)
+
   // Whatever the rules, the newest fact wins, and facts about other nodes are safe.
   claim @has(subject, relation, object)
   claim every s: N, r: R, o: N {
@@ -151,13 +155,39 @@ pub fn Store.assert(edit self, subject: N, relation: R, object: N) -> Change<N, 
 
   if @has(subject, relation, object) { return Change { added: [], removed: [] } }
 
-  var removed = @make_room(subject, relation)
-  if @inverse_of(relation) is some(inverse) { removed.append(@make_room(object, inverse)) }
-
+  removed = @make_room_for_pair(subject, relation, object)
   added = @with_inverse(subject, relation, object)
   _ = @triples.add(subject, relation, object)
   if @inverses.get(relation) is some(inverse) { _ = @triples.add(object, inverse, subject) }
   Change { added, removed }
+}
+
+// Retracts the single values that a fact and its inverse would replace, and returns what went.
+fn Store.make_room_for_pair(edit self, subject: N, relation: R, object: N) -> List<Fact<N, R, N>> {
+  spec newer = Fact { subject, relation, object }
+
+  claim every fact: Fact<N, R, N> {
+    @holds(fact) == ((old self).holds(fact) and not @gives_way(fact, newer))
+  }
+
+  claim lists_gains(result, self, old self)
+  claim @is_in_report_order(result, newer)
+  claim @has_rules_of(old self)
+
+  var removed = @make_room(subject, relation)
+  prove every i, fact in removed {
+    removed.has(fact) and not @holds(fact) and @place_in_report(fact, newer) == 1 + i
+  }
+
+  inverse = @inverse_of(relation) else return removed
+  spec between = self
+  more = @make_room(object, inverse)
+  prove every i, fact in more {
+    more.has(fact) and between.holds(fact) and @place_in_report(fact, newer) == 3 + i
+  }
+
+  removed.append(more)
+  removed
 }
 
 // Retracts the subject's value if the relation is single-valued, and returns the facts that went.
@@ -167,6 +197,8 @@ fn Store.make_room(edit self, subject: N, relation: R) -> List<Fact<N, R, N>> {
   }
 
   claim lists_gains(result, self, old self)
+  claim result.size <= 2
+  claim result.is_empty() or (result[0].subject == subject and result[0].relation == relation)
   claim @has_rules_of(old self)
 
   if not @is_single_valued(relation) { return [] }
@@ -189,6 +221,7 @@ pub fn Store.retract(edit self, subject: N, relation: R, object: N) -> List<Fact
   }
 
   claim lists_gains(result, self, old self)
+  claim result.size <= 2 and (result.is_empty() or result[0] == retracted)
   claim @has_rules_of(old self)
 
   if not @has(subject, relation, object) { return [] }
@@ -365,6 +398,26 @@ pub spec fn Store.occupies(self, fact: Fact<N, R, N>, subject: N, relation: R) -
 pub spec fn Store.gives_way(self, fact: Fact<N, R, N>, newer: Fact<N, R, N>) -> Bool {
   @occupies(fact, newer.subject, newer.relation)
     or (@inverse_of(newer.relation) is some(inverse) and @occupies(fact, newer.object, inverse))
+}
+
+pub spec fn Store.is_in_report_order(self, removed: [Fact<N, R, N>], newer: Fact<N, R, N>) -> Bool {
+  every j in 0..removed.size {
+    every i in 0..j {
+      @place_in_report(removed[i], newer) < @place_in_report(removed[j], newer)
+    }
+  }
+}
+
+// Where a fact that gave way to `newer` goes in the report: the subject's old value, its inverse,
+// the object's old value, and then its inverse.
+pub spec fn Store.place_in_report(self, fact: Fact<N, R, N>, newer: Fact<N, R, N>) -> Int {
+  if @occupies(fact, newer.subject, newer.relation) {
+    if fact.subject == newer.subject and fact.relation == newer.relation { 1 } else { 2 }
+  } else if fact.subject == newer.object and @inverse_of(newer.relation) == fact.relation {
+    3
+  } else {
+    4
+  }
 }
 
 // Whether `relation` has no other inverse, and could take the facts that `inverse` implies.
