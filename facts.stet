@@ -266,6 +266,7 @@ pub fn Store.declare_inverse(edit self, relation: R, inverse: R) -> List<Fact<N,
   }
 
   claim if succeeds { lists_gains(result, old self, self) }
+  claim if succeeds { is_in_declared_order(result, relation) }
 
   var implied = @facts_implied(relation, inverse)
   if inverse != relation { implied.append(@facts_implied(inverse, relation)) }
@@ -275,7 +276,11 @@ pub fn Store.declare_inverse(edit self, relation: R, inverse: R) -> List<Fact<N,
       == ((r == relation and @has(o, inverse, s)) or (r == inverse and @has(o, relation, s)))
   }
 
+  prove is_in_declared_order(implied, relation)
+  prove has_no_repeats(implied)
+
   added = @triples.add_all(implied)
+  prove is_in_declared_order(added, relation)
   prove every s: N, r: R, o: N {
     @triples.has(s, r, o)
       == ((old self).has(s, r, o)
@@ -296,6 +301,7 @@ pub fn Store.declare_symmetric(edit self, relation: R) -> List<Fact<N, R, N>> fa
     @inverse_of(relation) == relation and lists_gains(result, old self, self)
   }
 
+  claim if succeeds { is_in_declared_order(result, relation) }
   claim every r: R { r == relation or @inverse_of(r) == (old self).inverse_of(r) }
   claim identical(@single_valued, old @single_valued)
   claim if succeeds {
@@ -316,6 +322,8 @@ fn Store.facts_implied(self, relation: R, inverse: R) -> List<Fact<N, R, N>> fai
       result.has(fact) == (fact.relation == relation and @has(fact.object, inverse, fact.subject))
     }
   }
+
+  claim if succeeds { is_in_declared_order(result, relation) }
 
   if @inverses.get(relation) is some(other) and other != inverse {
     fail :has_inverse(relation, other)
@@ -440,6 +448,20 @@ pub spec fn Store.keeps_rules_of(self, earlier: Store<N, R>) -> Bool {
   every r: R {
     (earlier.inverse_of(r) is none or @inverse_of(r) == earlier.inverse_of(r))
       and (not earlier.is_single_valued(r) or @is_single_valued(r))
+  }
+}
+
+// Whether the facts of `first` come before the rest, and each lot ascends by subject and object.
+pub spec fn is_in_declared_order<N: Ordered, R: Equal>(report: [Fact<N, R, N>], first: R) -> Bool {
+  every j, b in report {
+    every i in 0..j {
+      a = report[i]
+      if a.relation == b.relation {
+        (a.subject, a.object) < (b.subject, b.object)
+      } else {
+        a.relation == first
+      }
+    }
   }
 }
 

@@ -56,7 +56,7 @@ pub fn Triples.add(edit self, subject: S, relation: R, object: O) -> Bool {
   true
 }
 
-// Adds each of the facts, and returns those that weren't already there.
+// Adds each of the facts, and returns those that weren't already there, in the same order.
 pub fn Triples.add_all(edit self, facts: [Fact<S, R, O>]) -> List<Fact<S, R, O>> {
   claim every s: S, r: R, o: O {
     @has(s, r, o)
@@ -69,9 +69,21 @@ pub fn Triples.add_all(edit self, facts: [Fact<S, R, O>]) -> List<Fact<S, R, O>>
   }
 
   claim has_no_repeats(result)
+  claim if has_no_repeats(facts) {
+    result == facts.filter(fact => not (old self).has(fact.subject, fact.relation, fact.object))
+  }
 
   var added = List<Fact<S, R, O>>()
-  for fact in facts {
+  for at, fact in facts {
+    invariant every s: S, r: R, o: O {
+      @has(s, r, o)
+        == ((old self).has(s, r, o) or facts[..at].has(Fact { subject: s, relation: r, object: o }))
+    }
+
+    invariant if has_no_repeats(facts) {
+      added == facts[..at].filter(f => not (old self).has(f.subject, f.relation, f.object))
+    }
+
     if @add(fact.subject, fact.relation, fact.object) { added.push(fact) }
   }
 
