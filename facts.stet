@@ -98,6 +98,7 @@ pub fn Store.find(
 // Returns how many facts `find` would, without copying or visiting them.
 pub fn Store.count(self, subject: N? = none, relation: R? = none, object: N? = none) -> Int {
   claim result == @find(subject, relation, object).size
+  claim if subject is none and relation is none and object is none { result == @size() }
   claim reads_one_stretch<N, R, N>(result)
 
   @triples.count(subject, relation, object)
@@ -247,6 +248,10 @@ pub fn Store.declare_inverse(edit self, relation: R, inverse: R) -> List<Fact<N,
     == ((old self).allows_inverse(relation, inverse)
       and (old self).allows_inverse(inverse, relation))
   claim if fails { identical(self, old self) }
+  claim if fails conflict {
+    @stands_in_way(conflict, relation, inverse) or @stands_in_way(conflict, inverse, relation)
+  }
+
   claim if succeeds {
     @inverse_of(relation) == inverse and @inverse_of(inverse) == relation
   }
@@ -297,6 +302,7 @@ pub fn Store.declare_inverse(edit self, relation: R, inverse: R) -> List<Fact<N,
 pub fn Store.declare_symmetric(edit self, relation: R) -> List<Fact<N, R, N>> fails Conflict<N, R> {
   claim succeeds == (old self).allows_inverse(relation, relation)
   claim if fails { identical(self, old self) }
+  claim if fails conflict { @stands_in_way(conflict, relation, relation) }
   claim if succeeds {
     @inverse_of(relation) == relation and lists_gains(result, old self, self)
   }
@@ -317,6 +323,7 @@ pub fn Store.declare_symmetric(edit self, relation: R) -> List<Fact<N, R, N>> fa
 // can't have that inverse.
 fn Store.facts_implied(self, relation: R, inverse: R) -> List<Fact<N, R, N>> fails Conflict<N, R> {
   claim succeeds == @allows_inverse(relation, inverse)
+  claim if fails conflict { @stands_in_way(conflict, relation, inverse) }
   claim if succeeds {
     every fact: Fact<N, R, N> {
       result.has(fact) == (fact.relation == relation and @has(fact.object, inverse, fact.subject))
@@ -347,6 +354,10 @@ pub fn Store.declare_single_valued(edit self, relation: R) fails Conflict<N, R> 
   }
 
   claim if fails { identical(self, old self) }
+  claim if fails conflict {
+    conflict is :two_values(a, b) and are_rivals(a, b, relation) and @holds(a) and @holds(b)
+  }
+
   claim identical(@triples, old @triples) and identical(@inverses, old @inverses)
   claim if succeeds {
     every r: R {
@@ -365,6 +376,14 @@ fn check_one_value_each<N: Key + Copy + Owned, R: Copy + Owned>(facts: [Fact<N, 
     every b in facts {
       if a.subject == b.subject { a.object == b.object }
     }
+  }
+
+  claim if fails conflict {
+    conflict is :two_values(a, b)
+      and facts.has(a)
+      and facts.has(b)
+      and a.subject == b.subject
+      and a.object != b.object
   }
 
   var first_at = Map<N, Int>()
@@ -437,6 +456,30 @@ pub spec fn Store.allows_inverse(self, relation: R, inverse: R) -> Bool {
         a == b
       }
     })
+}
+
+// Whether the conflict is a true reason why `relation` can't have this inverse.
+pub spec fn Store.stands_in_way(self, conflict: Conflict<N, R>, relation: R, inverse: R) -> Bool {
+  match conflict {
+    :has_inverse(named, other) =>
+      named == relation and @inverse_of(relation) == other and other != inverse
+    :two_values(a, b) => @is_single_valued(relation)
+      and are_rivals(a, b, relation)
+      and (@holds(a) or @has(a.object, inverse, a.subject))
+      and (@holds(b) or @has(b.object, inverse, b.subject))
+  }
+}
+
+// Whether the facts give one subject two different objects for the relation.
+pub spec fn are_rivals<N: Equal, R: Equal>(
+  a: Fact<N, R, N>,
+  b: Fact<N, R, N>,
+  relation: R,
+) -> Bool {
+  a.relation == relation
+    and b.relation == relation
+    and a.subject == b.subject
+    and a.object != b.object
 }
 
 pub spec fn Store.has_rules_of(self, other: Store<N, R>) -> Bool {

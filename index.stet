@@ -95,6 +95,7 @@ pub fn Index.count(self, first: A?, second: B?, third: C?) -> Int {
   proved require has_blanks_last(first, second, third)
 
   claim result == @stretch(first, second, third).entries().size
+  claim if first is none { result == @size() }
 
   size_of(@stretch(first, second, third))
 }
@@ -112,6 +113,7 @@ fn Index.stretch(self, first: A?, second: B?, third: C?) -> Iter<Row<A, B, C>, (
   proved require has_blanks_last(first, second, third)
 
   claim result.is_valid() and not result.is_reversed()
+  claim if first is none { result.entries().size == @size() }
   claim every entry in result.entries() {
     entry.key.after_first == level
       and entry.key.after_second == level

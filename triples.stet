@@ -139,6 +139,7 @@ pub fn Triples.find(
 // Returns how many facts `find` would, without copying or visiting them.
 pub fn Triples.count(self, subject: S? = none, relation: R? = none, object: O? = none) -> Int {
   claim result == @find(subject, relation, object).size
+  claim if subject is none and relation is none and object is none { result == @size() }
   claim reads_one_stretch<S, R, O>(result)
 
   match order_for(subject is not none, relation is not none, object is not none) {
