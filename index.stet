@@ -88,6 +88,19 @@ pub fn Index.find(self, first: A?, second: B?, third: C?) -> List<(A, B, C)> {
     found[i] == (entry.key.first, entry.key.second, entry.key.third)
   }
 
+  // The sides of stored rows are all level, so the rows are in the order of their parts.
+  prove every j, later in rows.entries() {
+    every i in 0..j { rows.entries()[i].key < later.key }
+  } by {
+    rows.is_ascending_when_valid()
+  }
+
+  prove every j in 0..found.size {
+    every i in 0..j { found[i] < found[j] }
+  } by {
+    level_rows_keep_order(rows.entries()[i].key, rows.entries()[j].key)
+  }
+
   found
 }
 
@@ -150,6 +163,15 @@ fn Index.stretch(self, first: A?, second: B?, third: C?) -> Iter<Row<A, B, C>, (
   }
 
   from_start.at_most(bound)
+}
+
+proof fn level_rows_keep_order<A: Ordered, B: Ordered, C: Ordered>(
+  a: Row<A, B, C>,
+  b: Row<A, B, C>,
+) {
+  require a.after_first == b.after_first, a.after_second == b.after_second, a < b
+
+  claim (a.first, a.second, a.third) < (b.first, b.second, b.third)
 }
 
 // With a blank before a given part, the rows that match would be scattered.

@@ -1,16 +1,37 @@
 // Generic code is proved for the types that it's called with, so this file calls every method with
-// Int and with Text. The package's users can't import it.
+// several. The package's users can't import it.
 
 import cost
 
-import ./facts { Fact, Store, via }
+import ./facts { Fact, Store, Triples, via }
 
-pub fn with_ints(node: Int, relation: Int) { call_every_method(node, relation) }
+// Stands for a record of a user's own.
+pub data Place { name: Text, floor: Int }
+Place is Ordered
 
-pub fn with_texts(node: Text, relation: Text) { call_every_method(node, relation) }
+pub fn with_ints(node: Int, relation: Int) { use_store(node, relation) }
 
-fn call_every_method<T: Key + Ordered + Copy + Owned>(node: T, relation: T) {
-  var store = Store<T, T>.new()
+pub fn with_texts(node: Text, relation: Text) { use_store(node, relation) }
+
+pub fn with_int_nodes(node: Int, relation: Text) { use_store(node, relation) }
+
+pub fn with_text_nodes(node: Text, relation: Int) { use_store(node, relation) }
+
+pub fn with_records_and_tuples(node: Place, relation: (Int, Int)) { use_store(node, relation) }
+
+pub fn with_three_types(subject: Int, relation: Text, object: Bool) {
+  use_triples(subject, relation, object)
+}
+
+pub fn with_three_compound_types(subject: Place, relation: (Int, Int), object: List<Int>) {
+  use_triples(subject, relation, object)
+}
+
+fn use_store<N: Key + Ordered + Copy + Owned, R: Key + Ordered + Copy + Owned>(
+  node: N,
+  relation: R,
+) {
+  var store = Store<N, R>.new()
   _ = store.declare_inverse(relation, relation)
   _ = store.declare_symmetric(relation)
   store.declare_single_valued(relation)
@@ -19,6 +40,19 @@ fn call_every_method<T: Key + Ordered + Copy + Owned>(node: T, relation: T) {
   _ = store.find(node)
   _ = store.count(node)
   _ = store.follow(node, [via(relation)])
+}
+
+fn use_triples<S: Key + Ordered + Copy + Owned, R: Key + Ordered + Copy + Owned, O: Key + Ordered + Copy + Owned>(
+  subject: S,
+  relation: R,
+  object: O,
+) {
+  var triples = Triples<S, R, O>.new()
+  _ = triples.add(subject, relation, object)
+  _ = triples.add_all([Fact { subject, relation, object }])
+  _ = triples.remove(subject, relation, object)
+  _ = triples.find(subject)
+  _ = triples.count(subject)
 }
 
 // A lookup's work depends on how many facts match, and not on how many there are, so nothing can

@@ -84,3 +84,20 @@ test "stretches that span many blocks are found whole" {
     }
   }
 }
+
+// These types aren't among those in proved.stet.
+test "lookups are exact for other types too" (drawn: List<(Char, List<u8>, (Bool, i8))>) {
+  var triples = Triples<Char, List<u8>, (Bool, i8)>.new()
+  facts = drawn.map(((subject, relation, object)) => Fact { subject, relation, object })
+  _ = triples.add_all(facts)
+
+  all = Set.of(facts).keys().sorted()
+  expect triples.find() == all
+  for a in all {
+    expect triples.find(a.subject) == all.filter(b => b.subject == a.subject)
+    expect triples.find(relation: a.relation)
+      == all.filter(b => b.relation == a.relation).sorted_by(b => b.object)
+    expect triples.find(object: a.object) == all.filter(b => b.object == a.object)
+    expect triples.find(a.subject, a.relation, a.object) == [a]
+  }
+}
