@@ -1,6 +1,6 @@
 // Runs a catalog of a million facts through each call, checks the answers and prints the times.
 
-import facts { Store, via }
+import facts { Step, Store, via }
 
 const items = 400_000
 const rooms = 1000
@@ -62,6 +62,24 @@ fn check_every_pattern(edit world: Store<Text, Text>) {
   _ = world.retract("lever", "lifts", "gate")
 }
 
+// README.md says that a walk this deep fits on the stack.
+fn check_deep_walk() {
+  levels = 100_000
+  var ring = Store<Int, Int>.new(), steps = List<Step<Int>>()
+  for n in 0..3 { _ = ring.assert(n, 0, (n + 1) % 3) }
+  for _ in 0..levels { steps = [via(0, steps)] }
+
+  var tree = ring.follow(0, steps), depth = 0
+  while tree.branches.pop() is some(branch) {
+    var found = branch.found
+    tree = found.pop() else panic("the ring has no end")
+    depth += 1
+    check("node", tree.node, depth % 3)
+  }
+
+  check("depth", depth, levels)
+}
+
 fn main() {
   var world = Store<Text, Text>.new()
   timed("assert 600,000 plain facts", () => {
@@ -108,4 +126,5 @@ fn main() {
   })
 
   check("size", world.size(), 0)
+  timed("follow a ring for 100,000 levels", () => check_deep_walk())
 }
