@@ -84,17 +84,20 @@ pub fn Index.find(self, first: A?, second: B?, third: C?) -> List<(A, B, C)> {
 
   rows = @stretch(first, second, third)
   found = rows.map((row, _) => (row.first, row.second, row.third))
+
+  // The order of the results takes three steps. First, each result is its row's parts.
   prove every i, entry in rows.entries() {
     found[i] == (entry.key.first, entry.key.second, entry.key.third)
   }
 
-  // The sides of stored rows are all level, so the rows are in the order of their parts.
+  // The map gives its rows in ascending order.
   prove every j, later in rows.entries() {
     every i in 0..j { rows.entries()[i].key < later.key }
   } by {
     rows.is_ascending_when_valid()
   }
 
+  // The sides of stored rows are all level, so that's the order of their parts too.
   prove every j in 0..found.size {
     every i in 0..j { found[i] < found[j] }
   } by {
@@ -165,6 +168,7 @@ fn Index.stretch(self, first: A?, second: B?, third: C?) -> Iter<Row<A, B, C>, (
   from_start.at_most(bound)
 }
 
+// Where two rows have the same sides, only their parts decide which comes first.
 proof fn level_rows_keep_order<A: Ordered, B: Ordered, C: Ordered>(
   a: Row<A, B, C>,
   b: Row<A, B, C>,

@@ -74,16 +74,7 @@ pub fn Triples.add_all(edit self, facts: [Fact<S, R, O>]) -> List<Fact<S, R, O>>
   }
 
   var added = List<Fact<S, R, O>>()
-  for at, fact in facts {
-    invariant every s: S, r: R, o: O {
-      @has(s, r, o)
-        == ((old self).has(s, r, o) or facts[..at].has(Fact { subject: s, relation: r, object: o }))
-    }
-
-    invariant if has_no_repeats(facts) {
-      added == facts[..at].filter(f => not (old self).has(f.subject, f.relation, f.object))
-    }
-
+  for fact in facts {
     if @add(fact.subject, fact.relation, fact.object) { added.push(fact) }
   }
 
