@@ -210,6 +210,13 @@ fn Store.make_room(edit self, subject: N, relation: R) -> List<Fact<N, R, N>> {
 
   value = values.first() else return []
   prove values.has(value)
+
+  // It's the only value, so nothing is in the way but it and its inverse.
+  prove every o: N { @has(subject, relation, o) == (o == value.object) }
+  prove every fact: Fact<N, R, N> {
+    (@holds(fact) and @occupies(fact, subject, relation)) == @is_same_or_inverse(fact, value)
+  }
+
   @retract(subject, relation, value.object)
 }
 

@@ -19,6 +19,8 @@ pub fn with_text_nodes(node: Text, relation: Int) { use_store(node, relation) }
 
 pub fn with_records_and_tuples(node: Place, relation: (Int, Int)) { use_store(node, relation) }
 
+pub fn with_bool_relations(node: Place, relation: Bool) { use_store(node, relation) }
+
 pub fn with_three_types(subject: Int, relation: Text, object: Bool) {
   use_triples(subject, relation, object)
 }
