@@ -86,3 +86,32 @@ pub fn count_reads_only_matches(
 
   store.count(subject, relation, object)
 }
+
+// Repeating a declaration only looks at the rules, so a loader can make one before every fact.
+
+// Allows for looking up a relation's rules.
+const rule_steps = 10
+
+pub fn repeated_inverse_reads_no_facts(edit store: Store<Int, Int>, relation: Int, inverse: Int) {
+  require store.inverse_of(relation) == inverse
+
+  claim cost.steps() <= rule_steps
+
+  _ = store.declare_inverse(relation, inverse)
+}
+
+pub fn repeated_symmetric_reads_no_facts(edit store: Store<Int, Int>, relation: Int) {
+  require store.inverse_of(relation) == relation
+
+  claim cost.steps() <= rule_steps
+
+  _ = store.declare_symmetric(relation)
+}
+
+pub fn repeated_single_valued_reads_no_facts(edit store: Store<Int, Int>, relation: Int) {
+  require store.is_single_valued(relation)
+
+  claim cost.steps() <= rule_steps
+
+  store.declare_single_valued(relation)
+}
