@@ -280,6 +280,8 @@ pub fn Store.declare_inverse(edit self, relation: R, inverse: R) -> List<Fact<N,
   claim if succeeds { lists_gains(result, old self, self) }
   claim if succeeds { is_in_declared_order(result, relation) }
 
+  if @inverse_of(relation) == inverse { return [] }
+
   var implied = @facts_implied(relation, inverse)
   if inverse != relation { implied.append(@facts_implied(inverse, relation)) }
 
@@ -371,6 +373,8 @@ pub fn Store.declare_single_valued(edit self, relation: R) fails Conflict<N, R> 
       @is_single_valued(r) == (r == relation or (old self).is_single_valued(r))
     }
   }
+
+  if @is_single_valued(relation) { return }
 
   check_one_value_each(@find(relation: relation))
   @single_valued.add(relation)
