@@ -1,7 +1,7 @@
 // Checks that one fact with very large parts doesn't slow down the calls that are about other
 // facts. It's a script because `stet test` makes copies that a build leaves out.
 
-import facts { Store }
+import facts { Store, via }
 
 type World = Store<Text, Text>
 
@@ -35,5 +35,24 @@ fn main() {
   }
 
   limit = Clock.monotonic() - start
-  check_quick("find", limit, () => world.find("lever").size)
+
+  subjects: List<Text?> = [none, "lever"]
+  relations: List<Text?> = [none, "lifts"]
+  objects: List<Text?> = [none, "gate"]
+  for s in subjects {
+    for r in relations {
+      for o in objects {
+        if s is none and r is none and o is none { continue }
+        pattern = "({s else "_"}, {r else "_"}, {o else "_"})"
+        check_quick("find{pattern}", limit, () => world.find(s, r, o).size)
+        check_quick("count{pattern}", limit, () => world.count(s, r, o))
+      }
+    }
+  }
+
+  check_quick("follow", limit, () => world.follow("lever", [via("lifts")]).branches[0].found.size)
+  check_quick("assert", limit, () => {
+    _ = world.assert("lever", "lifts", "grate")
+    world.assert("lever", "lifts", "gate").removed.size
+  })
 }
