@@ -150,22 +150,20 @@ fn Index.stretch(self, first: A?, second: B?, third: C?) -> Iter<Row<A, B, C>, (
 
   // A bound needs some value in each blank, though it's never compared. Any row can lend one.
   filler = @rows.first()?.key else return all
-  var bound = row(a, second else filler.second, third else filler.third)
-  if second is none {
-    bound.after_first = below
-  } else if third is none {
-    bound.after_second = below
-  }
+  b = second else filler.second
+  c = third else filler.third
+  (low_a, high_a) = sides_before(second)
+  (low_b, high_b) = sides_before(third)
 
-  from_start = all.at_least(bound)
+  // The filler may be large. Each Row is written in its argument and only read, so that an
+  // optimized build leaves out the copies. test/large_part.sh checks that it does.
+  all.at_least(Row { first: a, after_first: low_a, second: b, after_second: low_b, third: c })
+    .at_most(Row { first: a, after_first: high_a, second: b, after_second: high_b, third: c })
+}
 
-  if second is none {
-    bound.after_first = above
-  } else if third is none {
-    bound.after_second = above
-  }
-
-  from_start.at_most(bound)
+// Returns the sides that come before a part, in the lower bound and in the upper one.
+fn sides_before<T>(part: T?) -> (Side, Side) {
+  if part is none { (below, above) } else { (level, level) }
 }
 
 // Where two rows have the same sides, only their parts decide which comes first.

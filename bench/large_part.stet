@@ -1,5 +1,5 @@
-// Checks that one fact with very large parts doesn't slow down the calls that are about other
-// facts. It's a script because `stet test` makes copies that a build leaves out.
+// Checks that facts with very large parts don't slow down the calls that are about other facts.
+// test/large_part.sh builds and runs it.
 
 import facts { Store, via }
 
