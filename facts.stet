@@ -114,6 +114,8 @@ pub fn Store.follow(self, start: N, steps: [Step<R>]) -> Tree<N, R> {
 
 // Makes a step for `follow`, as in `via("holds", [via("opens")])`.
 pub fn via<R: Owned>(take relation: R, take then: List<Step<R>> = []) -> Step<R> {
+  claim identical(result.relation, old relation) and identical(result.then, old then)
+
   Step { relation, then }
 }
 
