@@ -20,7 +20,7 @@ fn timed<E>(what: Str, work: fn() fails E) fails E {
   Console.print("{what}: {(Clock.monotonic() - start).ms()} ms")
 }
 
-// Repeats a lookup that matches few facts. It takes a small part of the limit if it reads just
+// Repeats a call that concerns few facts. It takes a small part of the limit if it reads just
 // those, and many times the limit if it reads a whole index.
 fn check_quick(what: Str, expected: Int, limit: Duration, look_up: fn() -> Int) {
   start = Clock.monotonic()
@@ -28,14 +28,15 @@ fn check_quick(what: Str, expected: Int, limit: Duration, look_up: fn() -> Int) 
     check(what, look_up(), expected)
     if Clock.monotonic() - start > limit {
       Log.line("{what} took more than {limit}")
-      panic("a lookup reads more than it returns")
+      panic("a call reads more than it returns")
     }
   }
 }
 
-// Tries `find` and `count` with each choice of parts, on a fact that has no part in common with any
-// other. The limit comes from the time to find everything, so that it suits any machine.
-fn check_every_pattern(edit world: Store<Text, Text>) {
+// Tries `find` and `count` with each choice of parts, and then a walk and edits, on a fact that has
+// no part in common with any other. The limit comes from the time to find everything, so that it
+// suits any machine.
+fn check_small_calls(edit world: Store<Text, Text>) {
   _ = world.assert("lever", "lifts", "gate")
   start = Clock.monotonic()
   check("everything", world.find().size, world.size())
@@ -59,7 +60,21 @@ fn check_every_pattern(edit world: Store<Text, Text>) {
     }
   }
 
+  check_quick("has", 1, limit, () => Int(world.has("lever", "lifts", "gate")))
+  check_quick(
+    "follow",
+    1,
+    limit,
+    () => world.follow("lever", [via("lifts")]).branches[0].found.size,
+  )
   _ = world.retract("lever", "lifts", "gate")
+
+  // This relation has an inverse, is single-valued, and has 400,000 other facts.
+  check_quick("assert, replace and retract", 4, limit, () => {
+    _ = world.assert("lever", "is in", "shed")
+    replaced = world.assert("lever", "is in", "yard").removed
+    replaced.size + world.retract("lever", "is in", "yard").size
+  })
 }
 
 // README.md says that a walk this deep fits on the stack.
@@ -93,7 +108,7 @@ fn main() {
   })
 
   check("size", world.size(), 1_000_000)
-  timed("find and count 10,000 times by every pattern", () => check_every_pattern(edit world))
+  timed("make each small call 10,000 times", () => check_small_calls(edit world))
   timed("look up 400,000 values", () => {
     for n in 0..items { check("places", world.find(item(n), "is in").size, 1) }
   })
