@@ -153,3 +153,25 @@ test "nodes and relations can be of any ordered type" {
 
   expect board.find(relation: (0, -1)).map(fact => fact.object) == [Square { row: 2, column: 3 }]
 }
+
+test "a graph whose one relation has no name keeps its rules" (pairs: List<(Bool, u8, u8)>) {
+  var graph = Store<u8, ()>.new(), partners = Map<u8, u8>()
+  _ = graph.declare_symmetric(())
+  graph.declare_single_valued(())
+  for (is_asserted, x, y) in pairs {
+    (a, b) = (x % 4, y % 4)
+    if is_asserted { _ = graph.assert(a, (), b) } else { _ = graph.retract(a, (), b) }
+    if is_asserted or partners.get(a) == b {
+      partners.retain((node, partner) => not [node, partner].any(n => n == a or n == b))
+    }
+
+    if is_asserted {
+      partners[a] = b
+      partners[b] = a
+    }
+
+    expect graph.find().map(fact => (fact.subject, fact.object))
+      == partners.map((node, partner) => (node, partner)).sorted()
+    expect graph.follow(a, [via(())]).branches[0].found.first()?.node == partners.get(a)
+  }
+}

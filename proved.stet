@@ -21,6 +21,9 @@ pub fn with_records_and_tuples(node: Place, relation: (Int, Int)) { use_store(no
 
 pub fn with_bool_relations(node: Place, relation: Bool) { use_store(node, relation) }
 
+// A plain graph, whose edges have no names.
+pub fn with_one_relation(node: u8) { use_store(node, ()) }
+
 pub fn with_three_types(subject: Int, relation: Text, object: Bool) {
   use_triples(subject, relation, object)
 }
