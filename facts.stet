@@ -159,6 +159,12 @@ pub fn Store.assert(edit self, subject: N, relation: R, object: N) -> Change<N, 
   if @has(subject, relation, object) { return Change { added: [], removed: [] } }
 
   removed = @make_room_for_pair(subject, relation, object)
+  prove every s: N, r: R, o: N {
+    fact = Fact { subject: s, relation: r, object: o }
+    @triples.has(s, r, o) == @holds(fact)
+      and @holds(fact) == ((old self).has(s, r, o) and not @gives_way(fact, asserted))
+  }
+
   added = @with_inverse(subject, relation, object)
   _ = @triples.add(subject, relation, object)
   if @inverses.get(relation) is some(inverse) { _ = @triples.add(object, inverse, subject) }
@@ -353,7 +359,23 @@ fn Store.facts_implied(self, relation: R, inverse: R) -> List<Fact<N, R, N>> fai
     if fact.relation == relation and known.has(turned(fact, inverse)) { implied.has(fact) }
   }
 
-  if @is_single_valued(relation) { check_one_value_each(@find(relation: relation) + implied) }
+  prove every fact in implied {
+    fact.relation == relation and @has(fact.object, inverse, fact.subject)
+  }
+
+  if @is_single_valued(relation) {
+    together = @find(relation: relation) + implied
+    prove every s: N, o: N {
+      if @has(s, relation, o) { together.has(Fact { subject: s, relation, object: o }) }
+    }
+
+    prove every s: N, o: N {
+      if @has(o, inverse, s) { together.has(Fact { subject: s, relation, object: o }) }
+    }
+
+    check_one_value_each(together)
+  }
+
   implied
 }
 

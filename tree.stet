@@ -1,6 +1,6 @@
 // Follows a nested list of relations from a starting node, and gathers what it finds in a tree.
 
-import ./triples { Triples }
+import ./triples { Fact, Triples }
 
 // A relation to follow, and the relations to follow from each node that it leads to.
 pub data Step<R> { relation: R, then: List<Step<R>> = [] }
@@ -26,6 +26,12 @@ pub fn follow<N: Key + Ordered + Copy + Owned, R: Key + Ordered + Copy + Owned>(
     invariant every i in 0..at { is_complete_branch(branches[i], triples, start, steps[i]) }
 
     facts = triples.find(start, step.relation)
+    prove every object: N {
+      if triples.has(start, step.relation, object) {
+        facts.has(Fact { subject: start, relation: step.relation, object })
+      }
+    }
+
     var found = List<Tree<N, R>>()
     for done, fact in facts {
       invariant found.size == done
