@@ -10,6 +10,14 @@
   know which one to keep.
 - **What if a new fact's inverse is single-valued?** The inverse is a new value too, so it retracts
   the old one. If `held by` is single-valued, "Bob holds the key" takes the key from Ann.
+- **Does "any ordered types" include floats?** They're refused when the program is built. Stet gives
+  them `<`, but its maps don't take them as keys, and a NaN isn't equal to itself, so such a fact
+  could never be found or retracted. Allowing them needs indexes of our own, and a rule for NaN.
+- **Should a walk have a limit on its depth or size?** It has none, so steps from outside can fill
+  the stack or the memory, which panics. A limit would make that a failure, which every caller of
+  `follow` would have to handle or pass on.
+- **Should printing escape the parts?** It doesn't, so a node with a line break in it looks like two
+  lines of a tree. Quoting each part would prevent that, but facts wouldn't read as sentences.
 
 ## Rules that must always hold
 1. A lookup gives me every fact that matches, once, and no other, whichever parts I leave blank.

@@ -175,3 +175,18 @@ test "a graph whose one relation has no name keeps its rules" (pairs: List<(Bool
     expect graph.follow(a, [via(())]).branches[0].found.first()?.node == partners.get(a)
   }
 }
+
+type Verb = holds | held_by
+type Kilograms = Decimal(3)
+
+test "a variant's position and a Decimal can stand in for a variant and a float" {
+  var world = Store<Text, Int>.new()
+  _ = world.declare_inverse(Int(Verb.holds), Int(Verb.held_by))
+  _ = world.assert("Ann", Int(Verb.holds), "key")
+  expect world.find("key").map(fact => Verb.all[fact.relation]) == [Verb.held_by]
+
+  var weights = Triples<Text, Text, Kilograms>.new()
+  _ = weights.add("axe", "weighs", 1.5)
+  _ = weights.add("key", "weighs", 0.025)
+  expect weights.find(relation: "weighs").map(fact => fact.subject) == ["key", "axe"]
+}
