@@ -101,6 +101,7 @@ pub fn Index.find(self, first: A?, second: B?, third: C?) -> List<(A, B, C)> {
   prove every j in 0..found.size {
     every i in 0..j { found[i] < found[j] }
   } by {
+    // This lemma is why the sides drop out of the comparison.
     level_rows_keep_order(rows.entries()[i].key, rows.entries()[j].key)
   }
 
