@@ -1,23 +1,21 @@
 # Notes
 
 ## Open questions about the spec
-- **Can the three parts have three different types?** An inverse swaps a fact's subject and object,
-  and a walk makes each object the next subject, so those need one type for both. `Store<Node,
-  Relation>` therefore has two types. `Triples<Subject, Relation, Object>` has three, with the same
-  lookups, but no declarations or walks.
-- **May a relation be declared after it has facts?** Yes. A new inverse adds the facts that are
-  missing. A declaration that could only hold by dropping a fact is refused, since the store can't
-  know which one to keep.
-- **What if a new fact's inverse is single-valued?** The inverse is a new value too, so it retracts
-  the old one. If `held by` is single-valued, "Bob holds the key" takes the key from Ann.
-- **Does "any ordered types" include floats?** They're refused when the program is built. Stet gives
-  them `<`, but its maps don't take them as keys, and a NaN isn't equal to itself, so such a fact
-  could never be found or retracted. Allowing them needs indexes of our own, and a rule for NaN.
-- **Should a walk have a limit on its depth or size?** It has none, so steps from outside can fill
-  the stack or the memory, which panics. A limit would make that a failure, which every caller of
-  `follow` would have to handle or pass on.
-- **Should printing escape the parts?** It doesn't, so a node with a line break in it looks like two
-  lines of a tree. Quoting each part would prevent that, but facts wouldn't read as sentences.
+None. The owner has settled these:
+- **A Store's subjects and objects have one type.** An inverse swaps them, and a walk makes each
+  object the next subject. `Triples<Subject, Relation, Object>` has three types, with the same
+  lookups, but no declarations, walks or questions.
+- **A relation may be declared after it has facts.** A new inverse adds the facts that are missing.
+  A declaration that could only hold by dropping a fact is refused, since the store can't know which
+  one to keep.
+- **A new fact's inverse is a new value too,** so if it's single-valued it retracts the old one. If
+  `held by` is single-valued, "Bob holds the key" takes the key from Ann.
+- **Floats are refused** when the program is built. A NaN isn't equal to itself, so such a fact could
+  never be found or retracted.
+- **A walk has no limit on its depth or size.** Steps from outside can fill the stack or the memory,
+  which panics.
+- **Printing escapes nothing,** so a node with a line break in it looks like two lines of a tree.
+- **An unoptimized build may copy a lookup's filler,** which is the first row of its index.
 
 ## Rules that must always hold
 1. A lookup gives me every fact that matches, once, and no other, whichever parts I leave blank.
@@ -27,6 +25,10 @@
 5. No fact comes or goes without my being told, and none goes unless my edit called for it.
 6. A declaration that's refused changes nothing.
 7. A walk's tree has everything that my relations lead to and nothing else, even if the facts loop.
+8. A question gives me every answer that the facts support, once, and no other, in whatever order I
+   write its clauses.
+9. A question changes nothing, and ends even if the facts loop.
+10. Each lookup that a question makes reads one contiguous stretch of one index.
 
 ## Other rules
 - Asserting a fact that's there, retracting one that isn't, or repeating a declaration changes
@@ -38,3 +40,9 @@
 - A step that leads nowhere leaves an empty branch, so `branches[i]` always belongs to `steps[i]`. A
   printed tree leaves such a branch out.
 - A branch's trees are in ascending order of node.
+- Whether a question is refused depends on the question alone, and never on the facts.
+- If a question has several faults, its refusal names one: a name that's both a node and a relation
+  comes first, then an unknown that no undenied clause has, and then one that's wanted twice.
+- Any text can name an unknown, even an empty one or `_`. Names are compared exactly, and never
+  clash with values.
+- A question has no limit on its clauses, its work or its answers.
