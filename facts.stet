@@ -4,7 +4,9 @@ pub module
 
 must only panic explicitly
 
+import ./clause
 import ./index { has_no_repeats }
+import ./question
 import ./tree
 import ./triples { is_in_lookup_order, matches, reads_one_stretch }
 
@@ -13,6 +15,11 @@ pub type Triples<S, R, O> = triples.Triples<S, R, O>
 pub type Step<R> = tree.Step<R>
 pub type Tree<N, R> = tree.Tree<N, R>
 pub type Branch<N, R> = tree.Branch<N, R>
+pub type Part<T> = clause.Part<T>
+pub type Clause<N, R> = clause.Clause<N, R>
+pub type Value<N, R> = question.Value<N, R>
+pub type Refusal = clause.Refusal
+pub type Reason = clause.Reason
 
 // A set of facts that keeps to what's been declared about its relations. Subjects and objects are
 // both nodes, of type N, since an inverse swaps them.
@@ -117,6 +124,29 @@ pub fn via<R: Owned>(take relation: R, take then: List<Step<R>> = []) -> Step<R>
   claim identical(result.relation, old relation) and identical(result.then, old then)
 
   Step { relation, then }
+}
+
+// Returns each choice of values for the wanted unknowns with which every clause can hold, once, in
+// ascending order. An answer's values are in the order of `wanted`. The clauses can be in any
+// order.
+pub fn Store.ask(self, wanted: [Text], clauses: [Clause<N, R>]) -> List<List<Value<N, R>>>
+    fails Refusal {
+  question.ask(@triples, wanted, clauses)
+}
+
+// Makes a clause that holds if the store has such a fact, as in
+// `plain(:unknown("thing"), :value("opens"), :blank)`.
+pub fn plain<N: Owned, R: Owned>(
+  take subject: Part<N>,
+  take relation: Part<R>,
+  take object: Part<N>,
+) -> Clause<N, R> {
+  Clause { subject, relation, object, is_denied: false }
+}
+
+// Makes a clause that holds just when the given one doesn't.
+pub fn denied<N: Owned, R: Owned>(take given: Clause<N, R>) -> Clause<N, R> {
+  Clause { ..given, is_denied: not given.is_denied }
 }
 
 // Returns the relation's declared inverse, which for a symmetric relation is itself.

@@ -1,0 +1,70 @@
+// Answers a question by joining its clauses, one at a time, to a list of partial answers.
+
+import ./clause { Clause, Refusal, check_question }
+import ./join { join }
+import ./row { Row }
+import ./triples { Triples }
+
+// What an answer gives for one unknown.
+pub type Value<N, R> = node(N) | relation(R)
+
+pub fn Value.as_node<N: Copy + Owned, R>(self) -> N? {
+  if self is :node(node) { node } else { none }
+}
+
+pub fn Value.as_relation<N, R: Copy + Owned>(self) -> R? {
+  if self is :relation(relation) { relation } else { none }
+}
+
+pub Value<N: Shown, R: Shown> is Shown {
+  fn text(self) -> Text {
+    match self {
+      :node(node) => "{node}"
+      :relation(relation) => "{relation}"
+    }
+  }
+}
+
+pub fn ask<N: Key + Ordered + Copy + Owned, R: Key + Ordered + Copy + Owned>(
+  triples: Triples<N, R, N>,
+  wanted: [Text],
+  clauses: [Clause<N, R>],
+) -> List<List<Value<N, R>>> fails Refusal {
+  check_question(wanted, clauses)
+
+  var rows: List<Row<N, R>> = [Row.new()], pending = copy clauses
+  while not pending.is_empty() {
+    at = pending.find_where(clause => not clause.is_denied) else 0
+    joined = join(triples, rows, pending.remove(at))
+    rows = without_finished_unknowns(joined, wanted, pending)
+  }
+
+  var answers = rows.map(row => wanted.map(name => value_in(row, name)))
+  answers.sort_by(answer => answer.map(sort_key))
+  answers
+}
+
+// Drops the unknowns that are neither wanted nor in a pending clause, and merges the rows that are
+// then equal. Without this, there'd be a row for each way of reaching an answer.
+fn without_finished_unknowns<N: Key + Copy + Owned, R: Key + Copy + Owned>(
+  rows: [Row<N, R>],
+  wanted: [Text],
+  pending: [Clause<N, R>],
+) -> List<Row<N, R>> {
+  needed = Set.of(wanted + pending.flat_map(clause => clause.names()))
+  Set.of(rows.map(row => row.only(needed))).keys()
+}
+
+fn value_in<N: Copy + Owned, R: Copy + Owned>(row: Row<N, R>, name: Text) -> Value<N, R> {
+  if row.nodes.get(name) is some(node) { return :node(node) }
+  :relation(row.relations.get(name) else panic("a wanted unknown is in an undenied clause"))
+}
+
+// A variant has no order of its own. An unknown is of one kind in every answer, so only one of
+// these lists decides.
+fn sort_key<N: Copy + Owned, R: Copy + Owned>(value: Value<N, R>) -> (List<N>, List<R>) {
+  match value {
+    :node(node) => ([node], [])
+    :relation(relation) => ([], [relation])
+  }
+}
