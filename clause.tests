@@ -3,11 +3,11 @@ const y: Part<Text> = :unknown("y")
 const opens: Part<Text> = :value("opens")
 
 fn says(subject: Part<Text>, relation: Part<Text>, object: Part<Text>) -> Clause<Text, Text> {
-  Clause { subject, relation, object, is_denied: false }
+  Clause { subject, link: :plain(relation), object, is_denied: false }
 }
 
 fn denies(subject: Part<Text>, relation: Part<Text>, object: Part<Text>) -> Clause<Text, Text> {
-  Clause { subject, relation, object, is_denied: true }
+  Clause { subject, link: :plain(relation), object, is_denied: true }
 }
 
 fn verdict(wanted: [Text], clauses: [Clause<Text, Text>]) -> Text {

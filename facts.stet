@@ -16,6 +16,7 @@ pub type Step<R> = tree.Step<R>
 pub type Tree<N, R> = tree.Tree<N, R>
 pub type Branch<N, R> = tree.Branch<N, R>
 pub type Part<T> = clause.Part<T>
+pub type Link<R> = clause.Link<R>
 pub type Clause<N, R> = clause.Clause<N, R>
 pub type Value<N, R> = question.Value<N, R>
 pub type Refusal = clause.Refusal
@@ -141,7 +142,17 @@ pub fn plain<N: Owned, R: Owned>(
   take relation: Part<R>,
   take object: Part<N>,
 ) -> Clause<N, R> {
-  Clause { subject, relation, object, is_denied: false }
+  Clause { subject, link: :plain(relation), object, is_denied: false }
+}
+
+// Makes a clause that holds if one or more facts of the relation lead, end to end, from the subject
+// to the object.
+pub fn chain<N: Owned, R: Owned>(
+  take subject: Part<N>,
+  take relation: R,
+  take object: Part<N>,
+) -> Clause<N, R> {
+  Clause { subject, link: :chain(relation), object, is_denied: false }
 }
 
 // Makes a clause that holds just when the given one doesn't.

@@ -1,26 +1,74 @@
 // Applies one clause to a question's partial answers.
 
 import ./clause { Clause }
+import ./reach { Direction, reach }
 import ./row { Row }
 import ./triples { Triples }
+
+// Whether the row has the values that `join` needs. A denied clause needs all of its unknowns, and
+// a chain needs the end that it starts from. A plain clause is only joined forwards.
+pub fn is_ready<N: Copy + Owned, R: Copy + Owned>(
+  row: Row<N, R>,
+  clause: Clause<N, R>,
+  direction: Direction,
+) -> Bool {
+  if clause.is_denied and not row.settles(clause) { return false }
+  match clause.link {
+    :plain(_) => direction == :forwards
+    :chain(_) => row.nodes.value_of(clause.ends(direction).0) is not none
+  }
+}
 
 // Returns each way of extending one of the rows so that the clause holds.
 pub fn join<N: Key + Ordered + Copy + Owned, R: Key + Ordered + Copy + Owned>(
   triples: Triples<N, R, N>,
   rows: [Row<N, R>],
   clause: Clause<N, R>,
+  direction: Direction,
 ) -> List<Row<N, R>> {
+  match clause.link {
+    :plain(_) => rows.flat_map(row => join_plain(triples, row, clause))
+    :chain(relation) => join_chain(triples, rows, clause, relation, direction)
+  }
+}
+
+fn join_plain<N: Key + Ordered + Copy + Owned, R: Key + Ordered + Copy + Owned>(
+  triples: Triples<N, R, N>,
+  row: Row<N, R>,
+  clause: Clause<N, R>,
+) -> List<Row<N, R>> {
+  subject = row.nodes.value_of(clause.subject)
+  relation = row.relations.value_of(clause.relation())
+  object = row.nodes.value_of(clause.object)
+  if row.settles(clause) {
+    is_matched = triples.count(subject, relation, object) > 0
+    return if is_matched != clause.is_denied { [row] } else { [] }
+  }
+
+  if clause.is_denied { panic("a denied clause waits for its unknowns") }
+  triples.find(subject, relation, object).filter_map(fact => row.with_fact(clause, fact))
+}
+
+// Rows that start the chain from the same node share one search.
+fn join_chain<N: Key + Ordered + Copy + Owned, R: Key + Ordered + Copy + Owned>(
+  triples: Triples<N, R, N>,
+  rows: [Row<N, R>],
+  clause: Clause<N, R>,
+  relation: R,
+  direction: Direction,
+) -> List<Row<N, R>> {
+  (near, far) = clause.ends(direction)
+  groups = rows.group_by(row => row.nodes.value_of(near) else panic("a chain waits for its start"))
+
   var joined = List<Row<N, R>>()
-  for row in rows {
-    subject = row.nodes.value_of(clause.subject)
-    relation = row.relations.value_of(clause.relation)
-    object = row.nodes.value_of(clause.object)
-    if row.settles(clause) {
-      if (triples.count(subject, relation, object) > 0) != clause.is_denied { joined.push(row) }
-    } else {
-      if clause.is_denied { panic("a denied clause waits for its unknowns") }
-      for fact in triples.find(subject, relation, object) {
-        if row.with_fact(clause, fact) is some(longer) { joined.push(longer) }
+  for start, group in groups {
+    reached = reach(triples, start, relation, direction)
+    for row in group {
+      if row.nodes.value_of(far) is some(goal) {
+        if reached.has(goal) != clause.is_denied { joined.push(row) }
+      } else {
+        if clause.is_denied { panic("a denied clause waits for its unknowns") }
+        joined.append(reached.filter_map(node => row.with_node(far, node)))
       }
     }
   }

@@ -1,7 +1,8 @@
 // Answers a question by joining its clauses, one at a time, to a list of partial answers.
 
 import ./clause { Clause, Refusal, check_question }
-import ./join { join }
+import ./join { is_ready, join }
+import ./reach { Direction }
 import ./row { Row }
 import ./triples { Triples }
 
@@ -32,16 +33,32 @@ pub fn ask<N: Key + Ordered + Copy + Owned, R: Key + Ordered + Copy + Owned>(
 ) -> List<List<Value<N, R>>> fails Refusal {
   check_question(wanted, clauses)
 
-  var rows: List<Row<N, R>> = [Row.new()], pending = copy clauses
-  while not pending.is_empty() {
-    at = pending.find_where(clause => not clause.is_denied) else 0
-    joined = join(triples, rows, pending.remove(at))
+  var rows: List<Row<N, R>> = [Row.new()], pending = clauses.flat_map(clause => clause.simplified())
+  while not pending.is_empty() and not rows.is_empty() {
+    (at, direction) = ways_forward(rows[0], pending).first() else panic("some clause is ready")
+    joined = join(triples, rows, pending.remove(at), direction)
     rows = without_finished_unknowns(joined, wanted, pending)
   }
 
   var answers = rows.map(row => wanted.map(name => value_in(row, name)))
   answers.sort_by(answer => answer.map(sort_key))
   answers
+}
+
+// Returns the position of each clause that could be joined next, and in which direction. All of a
+// question's rows have the same unknowns, so any one will do.
+fn ways_forward<N: Copy + Owned, R: Copy + Owned>(
+  row: Row<N, R>,
+  pending: [Clause<N, R>],
+) -> List<(Int, Direction)> {
+  var ways = List<(Int, Direction)>()
+  for at, clause in pending {
+    for direction in Direction.all {
+      if is_ready(row, clause, direction) { ways.push((at, direction)) }
+    }
+  }
+
+  ways
 }
 
 // Drops the unknowns that are neither wanted nor in a pending clause, and merges the rows that are

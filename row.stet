@@ -10,9 +10,9 @@ pub fn Row.new<N: Owned, R: Owned>() -> Row<N, R> {
 }
 
 // Whether each of the clause's unknowns has a value.
-pub fn Row.settles(self, clause: Clause<N, R>) -> Bool {
+pub fn Row.settles<N, R: Copy + Owned>(self, clause: Clause<N, R>) -> Bool {
   @nodes.settles(clause.subject)
-    and @relations.settles(clause.relation)
+    and @relations.settles(clause.relation())
     and @nodes.settles(clause.object)
 }
 
@@ -25,9 +25,19 @@ pub fn Row.with_fact<N: Equal + Copy + Owned, R: Equal + Copy + Owned>(
 ) -> Row<N, R>? {
   var longer = self
   fits = longer.nodes.bind(clause.subject, fact.subject)
-    and longer.relations.bind(clause.relation, fact.relation)
+    and longer.relations.bind(clause.relation(), fact.relation)
     and longer.nodes.bind(clause.object, fact.object)
   if fits { longer } else { none }
+}
+
+// The same, for one end of a chain.
+pub fn Row.with_node<N: Equal + Copy + Owned, R: Copy + Owned>(
+  self,
+  end: Part<N>,
+  node: N,
+) -> Row<N, R>? {
+  var longer = self
+  if longer.nodes.bind(end, node) { longer } else { none }
 }
 
 // Returns the row with just these unknowns.
@@ -53,12 +63,12 @@ pub fn Bindings.value_of<T: Copy + Owned>(self, part: Part<T>) -> T? {
 }
 
 // Whether the part is anything but an unknown with no value yet.
-pub fn Bindings.settles(self, part: Part<T>) -> Bool {
+fn Bindings.settles(self, part: Part<T>) -> Bool {
   part is not :unknown(name) or @pairs.any(pair => pair.0 == name)
 }
 
 // Makes the part stand for the value. Returns false if it already stands for another.
-pub fn Bindings.bind<T: Equal + Copy + Owned>(edit self, part: Part<T>, value: T) -> Bool {
+fn Bindings.bind<T: Equal + Copy + Owned>(edit self, part: Part<T>, value: T) -> Bool {
   if @value_of(part) is some(known) { return known == value }
   if part is :unknown(name) { @pairs.push((name, value)) }
   true

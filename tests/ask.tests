@@ -1,6 +1,6 @@
 // Puts questions to a small game world, as a user would.
 
-import facts { Clause, Part, Refusal, Store, denied, plain }
+import facts { Clause, Part, Refusal, Store, chain, denied, plain }
 
 type World = Store<Text, Text>
 
@@ -22,12 +22,16 @@ fn house() -> World {
   world
 }
 
-// Reads a clause such as "not ?t opens _". The relation is all that's between the two ends.
+// Reads a clause such as "not ?t is in+ _". The relation is all that's between the two ends, and a
+// + after it marks a chain.
 fn parse(line: Str) -> Clause<Text, Text> {
   if line.strip_prefix("not ") is some(rest) { return denied(parse(rest)) }
   words = line.words().list()
   relation = words[1..words.size - 1].join(" ")
-  plain(part(words[0]), part(relation), part(words[words.size - 1]))
+  subject = part(words[0])
+  object = part(words[words.size - 1])
+  if relation.strip_suffix("+") is some(name) { return chain(subject, name, object) }
+  plain(subject, part(relation), object)
 }
 
 fn part(word: Str) -> Part<Text> {
@@ -75,6 +79,53 @@ test "with nothing wanted, one empty answer is yes and none is no" {
   expect asked(house(), [], ["?t opens den"]) == "[]"
   expect asked(house(), [], ["not _ opens den"]) == "[[]]"
   expect asked(World.new(), [], []) == "[[]]"
+}
+
+test "a chain goes through any number of boxes" {
+  expect asked(house(), ["t"], ["?t is in+ den", "?t opens door"]) == "[[key], [pick]]"
+  expect asked(house(), [], ["key is in+ den"]) == "[[]]"
+  expect asked(house(), [], ["key is in+ hall"]) == "[]"
+}
+
+test "a chain follows the facts as they are now, and their inverses" {
+  var world = house()
+  expect asked(world, ["r"], ["key is in+ ?r", "?r is a room"]) == "[[den]]"
+  _ = world.assert("box", "is in", "yard")
+  expect asked(world, ["r"], ["key is in+ ?r", "?r is a room"]) == "[[yard]]"
+  expect asked(world, ["t"], ["den contains+ ?t"]) == "[[chest], [lamp], [pick]]"
+}
+
+test "a node reaches itself only by a loop" {
+  var world = house()
+  expect asked(world, ["r"], ["den adjoins+ ?r"]) == "[[den], [hall], [yard]]"
+  expect asked(world, ["x"], ["?x is in+ ?x"]) == "[]"
+  _ = world.assert("den", "is in", "box")
+  expect asked(world, ["x"], ["?x is in+ ?x"]) == "[[box], [chest], [den]]"
+}
+
+test "a denied chain finds the rooms that can't be reached" {
+  expect asked(house(), ["r"], ["not den adjoins+ ?r", "?r is a room"]) == "[[vault]]"
+  expect asked(house(), ["r"], ["not _ contains+ ?r", "not ?r contains+ _", "?r is a room"])
+    == "[[vault], [yard]]"
+}
+
+test "both ends of a chain can be unknown" {
+  lines: List<Str> = ["?t opens _", "?t is in+ ?r", "?r is a room"]
+  expect asked(house(), ["r", "t"], lines) == "[[den, key], [den, pick], [hall, card]]"
+  expect asked(house(), ["t", "r"], lines) == "[[card, hall], [key, den], [pick, den]]"
+  expect asked(house(), ["r"], lines) == "[[den], [hall]]"
+}
+
+test "a chain from the corner of a grid gives each room once" {
+  var grid = Store<Int, Text>.new()
+  _ = grid.declare_symmetric("adjoins")
+  for room in 0..400 {
+    if room % 20 < 19 { _ = grid.assert(room, "adjoins", room + 1) }
+    if room < 380 { _ = grid.assert(room, "adjoins", room + 20) }
+  }
+
+  answers = grid.ask(["room"], [chain(:value(0), "adjoins", :unknown("room"))])
+  expect answers.filter_map(answer => answer[0].as_node()) == List.filled_by(400, room => room)
 }
 
 test "each value is read as the user's own type" {

@@ -1,0 +1,37 @@
+// Finds the nodes that a chain of facts leads to, or comes from.
+
+import ./triples { Triples }
+
+// Forwards is from a fact's subject to its object.
+pub type Direction = forwards | backwards
+
+// Returns the nodes that one or more facts of the relation lead to from `start`. It searches with a
+// queue, so a long chain uses no stack, and it queues a node only the first time that it's reached.
+pub fn reach<N: Key + Ordered + Copy + Owned, R: Key + Ordered + Copy + Owned>(
+  triples: Triples<N, R, N>,
+  start: N,
+  relation: R,
+  direction: Direction,
+) -> Set<N> {
+  var reached = Set<N>(), queue = Deque<N>()
+  queue.push_back(start)
+  while queue.pop_front() is some(node) {
+    for next in neighbors(triples, node, relation, direction) {
+      if reached.add(next) { queue.push_back(next) }
+    }
+  }
+
+  reached
+}
+
+fn neighbors<N: Key + Ordered + Copy + Owned, R: Key + Ordered + Copy + Owned>(
+  triples: Triples<N, R, N>,
+  node: N,
+  relation: R,
+  direction: Direction,
+) -> List<N> {
+  match direction {
+    :forwards => triples.find(node, relation).map(fact => fact.object)
+    :backwards => triples.find(none, relation, node).map(fact => fact.subject)
+  }
+}
