@@ -1,5 +1,6 @@
 // Applies one clause to a question's partial answers.
 
+import ./budget { Budget, find_within }
 import ./clause { Clause }
 import ./reach { Direction, reach }
 import ./row { Row }
@@ -19,16 +20,18 @@ pub fn is_ready<N: Copy + Owned, R: Copy + Owned>(
   }
 }
 
-// Returns each way of extending one of the rows so that the clause holds.
+// Returns each way of extending one of the rows so that the clause holds, or fails if that
+// would go over the budget.
 pub fn join<N: Key + Ordered + Copy + Owned, R: Key + Ordered + Copy + Owned>(
   triples: Triples<N, R, N>,
   rows: [Row<N, R>],
   clause: Clause<N, R>,
   direction: Direction,
+  edit budget: Budget,
 ) -> List<Row<N, R>> {
   match clause.link {
-    :plain(_) => rows.flat_map(row => join_plain(triples, row, clause))
-    :chain(relation) => join_chain(triples, rows, clause, relation, direction)
+    :plain(_) => rows.flat_map(row => join_plain(triples, row, clause, edit budget))
+    :chain(relation) => join_chain(triples, rows, clause, relation, direction, edit budget)
   }
 }
 
@@ -36,17 +39,20 @@ fn join_plain<N: Key + Ordered + Copy + Owned, R: Key + Ordered + Copy + Owned>(
   triples: Triples<N, R, N>,
   row: Row<N, R>,
   clause: Clause<N, R>,
+  edit budget: Budget,
 ) -> List<Row<N, R>> {
   subject = row.nodes.value_of(clause.subject)
   relation = row.relations.value_of(clause.relation())
   object = row.nodes.value_of(clause.object)
   if row.settles(clause) {
+    budget.spend(1)
     is_matched = triples.count(subject, relation, object) > 0
     return if is_matched != clause.is_denied { [row] } else { [] }
   }
 
   if clause.is_denied { panic("a denied clause waits for its unknowns") }
-  triples.find(subject, relation, object).filter_map(fact => row.with_fact(clause, fact))
+  find_within(triples, subject, relation, object, edit budget)
+    .filter_map(fact => row.with_fact(clause, fact))
 }
 
 // Rows that start the chain from the same node share one search.
@@ -56,18 +62,20 @@ fn join_chain<N: Key + Ordered + Copy + Owned, R: Key + Ordered + Copy + Owned>(
   clause: Clause<N, R>,
   relation: R,
   direction: Direction,
+  edit budget: Budget,
 ) -> List<Row<N, R>> {
   (near, far) = clause.ends(direction)
   groups = rows.group_by(row => row.nodes.value_of(near) else panic("a chain waits for its start"))
 
   var joined = List<Row<N, R>>()
   for start, group in groups {
-    reached = reach(triples, start, relation, direction)
+    reached = reach(triples, start, relation, direction, edit budget)
     for row in group {
       if row.nodes.value_of(far) is some(goal) {
         if reached.has(goal) != clause.is_denied { joined.push(row) }
       } else {
         if clause.is_denied { panic("a denied clause waits for its unknowns") }
+        budget.spend(reached.size)
         joined.append(reached.filter_map(node => row.with_node(far, node)))
       }
     }

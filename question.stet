@@ -1,8 +1,7 @@
 // Answers a question by joining its clauses, one at a time, to a list of partial answers.
 
 import ./clause { Clause, Refusal, check_question }
-import ./join { is_ready, join }
-import ./reach { Direction }
+import ./plan { join_cheapest }
 import ./row { Row }
 import ./triples { Triples }
 
@@ -35,30 +34,14 @@ pub fn ask<N: Key + Ordered + Copy + Owned, R: Key + Ordered + Copy + Owned>(
 
   var rows: List<Row<N, R>> = [Row.new()], pending = clauses.flat_map(clause => clause.simplified())
   while not pending.is_empty() and not rows.is_empty() {
-    (at, direction) = ways_forward(rows[0], pending).first() else panic("some clause is ready")
-    joined = join(triples, rows, pending.remove(at), direction)
-    rows = without_finished_unknowns(joined, wanted, pending)
+    joined = join_cheapest(triples, rows, pending)
+    _ = pending.remove(joined.at)
+    rows = without_finished_unknowns(joined.rows, wanted, pending)
   }
 
   var answers = rows.map(row => wanted.map(name => value_in(row, name)))
   answers.sort_by(answer => answer.map(sort_key))
   answers
-}
-
-// Returns the position of each clause that could be joined next, and in which direction. All of a
-// question's rows have the same unknowns, so any one will do.
-fn ways_forward<N: Copy + Owned, R: Copy + Owned>(
-  row: Row<N, R>,
-  pending: [Clause<N, R>],
-) -> List<(Int, Direction)> {
-  var ways = List<(Int, Direction)>()
-  for at, clause in pending {
-    for direction in Direction.all {
-      if is_ready(row, clause, direction) { ways.push((at, direction)) }
-    }
-  }
-
-  ways
 }
 
 // Drops the unknowns that are neither wanted nor in a pending clause, and merges the rows that are

@@ -1,5 +1,6 @@
 // Finds the nodes that a chain of facts leads to, or comes from.
 
+import ./budget { Budget, find_within }
 import ./triples { Triples }
 
 // Forwards is from a fact's subject to its object.
@@ -12,11 +13,12 @@ pub fn reach<N: Key + Ordered + Copy + Owned, R: Key + Ordered + Copy + Owned>(
   start: N,
   relation: R,
   direction: Direction,
+  edit budget: Budget,
 ) -> Set<N> {
   var reached = Set<N>(), queue = Deque<N>()
   queue.push_back(start)
   while queue.pop_front() is some(node) {
-    for next in neighbors(triples, node, relation, direction) {
+    for next in neighbors(triples, node, relation, direction, edit budget) {
       if reached.add(next) { queue.push_back(next) }
     }
   }
@@ -29,9 +31,10 @@ fn neighbors<N: Key + Ordered + Copy + Owned, R: Key + Ordered + Copy + Owned>(
   node: N,
   relation: R,
   direction: Direction,
+  edit budget: Budget,
 ) -> List<N> {
   match direction {
-    :forwards => triples.find(node, relation).map(fact => fact.object)
-    :backwards => triples.find(none, relation, node).map(fact => fact.subject)
+    :forwards => find_within(triples, node, relation, none, edit budget).map(fact => fact.object)
+    :backwards => find_within(triples, none, relation, node, edit budget).map(fact => fact.subject)
   }
 }
