@@ -1,7 +1,7 @@
 // Applies one clause to a question's partial answers.
 
 import ./budget { Budget, find_within }
-import ./clause { Clause }
+import ./clause { Clause, Part }
 import ./reach { Direction, reach }
 import ./row { Row }
 import ./triples { Triples }
@@ -69,7 +69,7 @@ fn join_chain<N: Key + Ordered + Copy + Owned, R: Key + Ordered + Copy + Owned>(
 
   var joined = List<Row<N, R>>()
   for start, group in groups {
-    reached = reach(triples, start, relation, direction, edit budget)
+    reached = reach(triples, start, relation, direction, goals_of(group, far), edit budget)
     for row in group {
       if row.nodes.value_of(far) is some(goal) {
         if reached.has(goal) != clause.is_denied { joined.push(row) }
@@ -82,4 +82,11 @@ fn join_chain<N: Key + Ordered + Copy + Owned, R: Key + Ordered + Copy + Owned>(
   }
 
   joined
+}
+
+// Returns the nodes that the rows have for a chain's far end, or none if that's still unknown.
+fn goals_of<N: Key + Copy + Owned, R>(rows: [Row<N, R>], far: Part<N>) -> Set<N>? {
+  var goals = Set<N>()
+  for row in rows { goals.add(try row.nodes.value_of(far)) }
+  goals
 }

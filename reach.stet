@@ -8,18 +8,21 @@ pub type Direction = forwards | backwards
 
 // Returns the nodes that one or more facts of the relation lead to from `start`. It searches with a
 // queue, so a long chain uses no stack, and it queues a node only the first time that it's reached.
+// Given goals, it stops once it has reached them all, and may then leave out other nodes.
 pub fn reach<N: Key + Ordered + Copy + Owned, R: Key + Ordered + Copy + Owned>(
   triples: Triples<N, R, N>,
   start: N,
   relation: R,
   direction: Direction,
+  goals: Set<N>?,
   edit budget: Budget,
 ) -> Set<N> {
-  var reached = Set<N>(), queue = Deque<N>()
+  var reached = Set<N>(), missing = goals else Set<N>(), queue = Deque<N>()
   queue.push_back(start)
   while queue.pop_front() is some(node) {
     for next in neighbors(triples, node, relation, direction, edit budget) {
       if reached.add(next) { queue.push_back(next) }
+      if missing.swap_remove(next) and missing.is_empty() { return reached }
     }
   }
 

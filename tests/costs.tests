@@ -73,6 +73,14 @@ test "a question starts from its narrow clause, whichever kind that is and where
   expect_size_not_to_matter([narrow[each(0..3)], broad[each(0..7)]])
 }
 
+test "a chain between two known nodes stops when it arrives, though both ends go on" {
+  clauses: List<Clause<Int, Text>> = [
+    plain(:value(1200), :value("next"), :unknown("x")),
+    chain(:unknown("x"), "next", :value(1205)),
+  ]
+  expect cost_of_asking(line(2500), clauses) < 50_000
+}
+
 // Each of these would make 2^40 rows or more, if it took its clauses as they come and kept them
 // all.
 test "many clauses that each match a few facts don't multiply" {
