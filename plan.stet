@@ -8,52 +8,70 @@ import ./reach { Direction }
 import ./row { Row }
 import ./triples { Triples }
 
-// The rows that came of joining the pending clause at a position.
-pub data Joined<N, R> { at: Int, rows: List<Row<N, R>> }
+// A question that's partly answered: the partial answers, and the clauses that they've yet to meet.
+pub data Progress<N, R> { rows: List<Row<N, R>>, pending: List<Clause<N, R>> }
+
+// The position of a pending clause, and the direction to join it in.
+data Way { at: Int, direction: Direction }
 
 // Joins whichever clause is cheap. There's no telling how far a chain goes without following it, so
 // each clause is tried with a budget, which doubles until one fits. The tries that fail cost a
 // small multiple of the one that doesn't.
-pub fn join_cheapest<N: Key + Ordered + Copy + Owned, R: Key + Ordered + Copy + Owned>(
+pub fn advance<N: Key + Ordered + Copy + Owned, R: Key + Ordered + Copy + Owned>(
   triples: Triples<N, R, N>,
-  rows: [Row<N, R>],
-  pending: [Clause<N, R>],
-) -> Joined<N, R> {
-  proved require not rows.is_empty()
+  wanted: [Text],
+  progress: Progress<N, R>,
+) -> Progress<N, R> {
+  proved require not progress.rows.is_empty()
 
-  ways = ways_forward(rows[0], pending)
+  ways = ways_forward(progress.rows[0], progress.pending)
   if ways.is_empty() {
     panic("an accepted question always has a clause that's ready")
   }
 
   // The first budget allows a few matches for each row. With no choice to make, it needs none.
-  var allowance: Int? = if ways.size == 1 { none } else { 8 * rows.size }
+  var allowance: Int? = if ways.size == 1 { none } else { 8 * progress.rows.size }
   loop {
-    if best_join_within(triples, rows, pending, ways, allowance) is some(joined) { return joined }
+    if best_within(triples, wanted, progress, ways, allowance) is some(next) { return next }
     allowance = allowance?.checked_mul(2)
   }
 }
 
-// Of the joins that fit the allowance, returns one that adds no rows, or else the one that adds the
+// Of the ways that fit the allowance, takes one that adds no rows, or else the one that adds the
 // fewest. Taking the first that fits would multiply the rows before anything had thinned them.
-fn best_join_within<N: Key + Ordered + Copy + Owned, R: Key + Ordered + Copy + Owned>(
+fn best_within<N: Key + Ordered + Copy + Owned, R: Key + Ordered + Copy + Owned>(
   triples: Triples<N, R, N>,
-  rows: [Row<N, R>],
-  pending: [Clause<N, R>],
-  ways: [(Int, Direction)],
+  wanted: [Text],
+  progress: Progress<N, R>,
+  ways: [Way],
   allowance: Int?,
-) -> Joined<N, R>? {
-  var best: Joined<N, R>? = none
-  for (at, direction) in ways {
+) -> Progress<N, R>? {
+  var best: Progress<N, R>? = none
+  for way in ways {
     var budget = Budget { left: allowance }
-    joined = join(triples, rows, pending[at], direction, edit budget) catch _ { continue }
-    if joined.size <= rows.size { return Joined { at, rows: joined } }
-    if best is not some(earlier) or joined.size < earlier.rows.size {
-      best = Joined { at, rows: joined }
-    }
+    next = take_way(triples, wanted, progress, way, edit budget) catch _ { continue }
+    if next.rows.size <= progress.rows.size { return next }
+    if best is not some(earlier) or next.rows.size < earlier.rows.size { best = next }
   }
 
   best
+}
+
+// Joins one clause. It then drops the unknowns that are neither wanted nor in a pending clause, and
+// merges the rows that are left equal, or there'd be a row for each way of reaching an answer.
+fn take_way<N: Key + Ordered + Copy + Owned, R: Key + Ordered + Copy + Owned>(
+  triples: Triples<N, R, N>,
+  wanted: [Text],
+  progress: Progress<N, R>,
+  way: Way,
+  edit budget: Budget,
+) -> Progress<N, R> {
+  joined = join(triples, progress.rows, progress.pending[way.at], way.direction, edit budget)
+
+  var pending = progress.pending
+  _ = pending.remove(way.at)
+  needed = Set.of(wanted + pending.flat_map(clause => clause.names()))
+  Progress { rows: Set.of(joined.map(row => row.only(needed))).keys(), pending }
 }
 
 // Returns the position of each clause that could be joined next, and in which direction. All of a
@@ -61,11 +79,11 @@ fn best_join_within<N: Key + Ordered + Copy + Owned, R: Key + Ordered + Copy + O
 fn ways_forward<N: Copy + Owned, R: Copy + Owned>(
   row: Row<N, R>,
   pending: [Clause<N, R>],
-) -> List<(Int, Direction)> {
-  var ways = List<(Int, Direction)>()
+) -> List<Way> {
+  var ways = List<Way>()
   for at, clause in pending {
     for direction in Direction.all {
-      if is_ready(row, clause, direction) { ways.push((at, direction)) }
+      if is_ready(row, clause, direction) { ways.push(Way { at, direction }) }
     }
   }
 

@@ -1,7 +1,7 @@
 // Answers a question by joining its clauses, one at a time, to a list of partial answers.
 
 import ./clause { Clause, Refusal, check_question }
-import ./plan { join_cheapest }
+import ./plan { Progress, advance }
 import ./row { Row }
 import ./triples { Triples }
 
@@ -32,27 +32,15 @@ pub fn ask<N: Key + Ordered + Copy + Owned, R: Key + Ordered + Copy + Owned>(
 ) -> List<List<Value<N, R>>> fails Refusal {
   check_question(wanted, clauses)
 
-  var rows: List<Row<N, R>> = [Row.new()], pending = clauses.flat_map(clause => clause.simplified())
-  while not pending.is_empty() and not rows.is_empty() {
-    joined = join_cheapest(triples, rows, pending)
-    _ = pending.remove(joined.at)
-    rows = without_finished_unknowns(joined.rows, wanted, pending)
+  pending = clauses.flat_map(clause => clause.simplified())
+  var progress = Progress<N, R> { rows: [Row.new()], pending }
+  while not progress.pending.is_empty() and not progress.rows.is_empty() {
+    progress = advance(triples, wanted, progress)
   }
 
-  var answers = rows.map(row => wanted.map(name => value_in(row, name)))
+  var answers = progress.rows.map(row => wanted.map(name => value_in(row, name)))
   answers.sort_by(answer => answer.map(sort_key))
   answers
-}
-
-// Drops the unknowns that are neither wanted nor in a pending clause, and merges the rows that are
-// then equal. Without this, there'd be a row for each way of reaching an answer.
-fn without_finished_unknowns<N: Key + Copy + Owned, R: Key + Copy + Owned>(
-  rows: [Row<N, R>],
-  wanted: [Text],
-  pending: [Clause<N, R>],
-) -> List<Row<N, R>> {
-  needed = Set.of(wanted + pending.flat_map(clause => clause.names()))
-  Set.of(rows.map(row => row.only(needed))).keys()
 }
 
 fn value_in<N: Copy + Owned, R: Copy + Owned>(row: Row<N, R>, name: Text) -> Value<N, R> {

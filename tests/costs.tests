@@ -101,4 +101,10 @@ test "many clauses that each match a few facts don't multiply" {
   unlit =
     List.filled_by(40, n => denied(plain<Int, Text>(:unknown("{n}"), :value("is lit"), :blank)))
   expect "{store.ask(["7"], spokes + unlit)}" == "[[0]]"
+
+  onward = List.filled_by(
+    40,
+    n => plain<Int, Text>(:unknown("{n}"), :value("touches"), :unknown("after {n}")),
+  )
+  expect "{store.ask(["7"], spokes + onward)}" == "[[0], [1]]"
 }
