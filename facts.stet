@@ -9,6 +9,7 @@ import ./index { has_no_repeats }
 import ./question
 import ./tree
 import ./triples { is_in_lookup_order, matches, reads_one_stretch }
+import ./value
 
 pub type Fact<S, R, O> = triples.Fact<S, R, O>
 pub type Triples<S, R, O> = triples.Triples<S, R, O>
@@ -18,7 +19,7 @@ pub type Branch<N, R> = tree.Branch<N, R>
 pub type Part<T> = clause.Part<T>
 pub type Link<R> = clause.Link<R>
 pub type Clause<N, R> = clause.Clause<N, R>
-pub type Value<N, R> = question.Value<N, R>
+pub type Value<N, R> = value.Value<N, R>
 pub type Refusal = clause.Refusal
 pub type Reason = clause.Reason
 

@@ -8,7 +8,7 @@ import ./triples { Triples }
 
 // Whether the row has the values that `join` needs. A denied clause needs all of its unknowns, and
 // a chain needs the end that it starts from. A plain clause is only joined forwards.
-pub fn is_ready<N: Copy + Owned, R: Copy + Owned>(
+pub fn is_ready<N: Key + Copy + Owned, R: Key + Copy + Owned>(
   row: Row<N, R>,
   clause: Clause<N, R>,
   direction: Direction,
@@ -16,7 +16,7 @@ pub fn is_ready<N: Copy + Owned, R: Copy + Owned>(
   if clause.is_denied and not row.settles(clause) { return false }
   match clause.link {
     :plain(_) => direction == :forwards
-    :chain(_) => row.nodes.value_of(clause.ends(direction).0) is not none
+    :chain(_) => row.node_for(clause.ends(direction).0) is not none
   }
 }
 
@@ -41,9 +41,9 @@ fn join_plain<N: Key + Ordered + Copy + Owned, R: Key + Ordered + Copy + Owned>(
   clause: Clause<N, R>,
   edit budget: Budget,
 ) -> List<Row<N, R>> {
-  subject = row.nodes.value_of(clause.subject)
-  relation = row.relations.value_of(clause.relation())
-  object = row.nodes.value_of(clause.object)
+  subject = row.node_for(clause.subject)
+  relation = row.relation_for(clause.relation())
+  object = row.node_for(clause.object)
   if row.settles(clause) {
     budget.spend(1)
     is_matched = triples.count(subject, relation, object) > 0
@@ -65,13 +65,13 @@ fn join_chain<N: Key + Ordered + Copy + Owned, R: Key + Ordered + Copy + Owned>(
   edit budget: Budget,
 ) -> List<Row<N, R>> {
   (near, far) = clause.ends(direction)
-  groups = rows.group_by(row => row.nodes.value_of(near) else panic("a chain waits for its start"))
+  groups = rows.group_by(row => row.node_for(near) else panic("a chain waits for its start"))
 
   var joined = List<Row<N, R>>()
   for start, group in groups {
     reached = reach(triples, start, relation, direction, goals_of(group, far), edit budget)
     for row in group {
-      if row.nodes.value_of(far) is some(goal) {
+      if row.node_for(far) is some(goal) {
         if reached.has(goal) != clause.is_denied { joined.push(row) }
       } else {
         if clause.is_denied { panic("a denied clause waits for its unknowns") }
@@ -85,8 +85,11 @@ fn join_chain<N: Key + Ordered + Copy + Owned, R: Key + Ordered + Copy + Owned>(
 }
 
 // Returns the nodes that the rows have for a chain's far end, or none if that's still unknown.
-fn goals_of<N: Key + Copy + Owned, R>(rows: [Row<N, R>], far: Part<N>) -> Set<N>? {
+fn goals_of<N: Key + Copy + Owned, R: Key + Copy + Owned>(
+  rows: [Row<N, R>],
+  far: Part<N>,
+) -> Set<N>? {
   var goals = Set<N>()
-  for row in rows { goals.add(try row.nodes.value_of(far)) }
+  for row in rows { goals.add(try row.node_for(far)) }
   goals
 }

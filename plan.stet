@@ -9,7 +9,10 @@ import ./row { Row }
 import ./triples { Triples }
 
 // A question that's partly answered: the partial answers, and the clauses that they've yet to meet.
-pub data Progress<N, R> { rows: List<Row<N, R>>, pending: List<Clause<N, R>> }
+pub data Progress<N: Key + Copy + Owned, R: Key + Copy + Owned> {
+  rows: List<Row<N, R>>,
+  pending: List<Clause<N, R>>,
+}
 
 // The position of a pending clause, and the direction to join it in.
 data Way { at: Int, direction: Direction }
@@ -76,7 +79,7 @@ fn take_way<N: Key + Ordered + Copy + Owned, R: Key + Ordered + Copy + Owned>(
 
 // Returns the position of each clause that could be joined next, and in which direction. All of a
 // question's rows have the same unknowns, so any one will do.
-fn ways_forward<N: Copy + Owned, R: Copy + Owned>(
+fn ways_forward<N: Key + Copy + Owned, R: Key + Copy + Owned>(
   row: Row<N, R>,
   pending: [Clause<N, R>],
 ) -> List<Way> {

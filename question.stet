@@ -4,26 +4,7 @@ import ./clause { Clause, Refusal, check_question }
 import ./plan { Progress, advance }
 import ./row { Row }
 import ./triples { Triples }
-
-// What an answer gives for one unknown.
-pub type Value<N, R> = node(N) | relation(R)
-
-pub fn Value.as_node<N: Copy + Owned, R>(self) -> N? {
-  if self is :node(node) { node } else { none }
-}
-
-pub fn Value.as_relation<N, R: Copy + Owned>(self) -> R? {
-  if self is :relation(relation) { relation } else { none }
-}
-
-pub Value<N: Shown, R: Shown> is Shown {
-  fn text(self) -> Text {
-    match self {
-      :node(node) => "{node}"
-      :relation(relation) => "{relation}"
-    }
-  }
-}
+import ./value { Value, sort_key }
 
 pub fn ask<N: Key + Ordered + Copy + Owned, R: Key + Ordered + Copy + Owned>(
   triples: Triples<N, R, N>,
@@ -38,21 +19,14 @@ pub fn ask<N: Key + Ordered + Copy + Owned, R: Key + Ordered + Copy + Owned>(
     progress = advance(triples, wanted, progress)
   }
 
-  var answers = progress.rows.map(row => wanted.map(name => value_in(row, name)))
+  var answers = progress.rows.map(row => answer_of(row, wanted))
   answers.sort_by(answer => answer.map(sort_key))
   answers
 }
 
-fn value_in<N: Copy + Owned, R: Copy + Owned>(row: Row<N, R>, name: Text) -> Value<N, R> {
-  if row.nodes.get(name) is some(node) { return :node(node) }
-  :relation(row.relations.get(name) else panic("a wanted unknown is in an undenied clause"))
-}
-
-// A variant has no order of its own. An unknown is of one kind in every answer, so only one of
-// these lists decides.
-fn sort_key<N: Copy + Owned, R: Copy + Owned>(value: Value<N, R>) -> (List<N>, List<R>) {
-  match value {
-    :node(node) => ([node], [])
-    :relation(relation) => ([], [relation])
-  }
+fn answer_of<N: Key + Copy + Owned, R: Key + Copy + Owned>(
+  row: Row<N, R>,
+  wanted: [Text],
+) -> List<Value<N, R>> {
+  wanted.map(name => row.get(name) else panic("a wanted unknown is in an undenied clause"))
 }
