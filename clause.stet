@@ -27,20 +27,104 @@ pub Refusal is Shown {
 
 // Fails if the question has to be refused. It isn't given the facts, so they can't affect that.
 pub fn check_question<N, R>(wanted: [Text], clauses: [Clause<N, R>]) fails Refusal {
-  nodes = Set.of(clauses.flat_map(clause => clause.node_names()))
-  for unknown in clauses.flat_map(clause => clause.relation_names()) {
-    if nodes.has(unknown) { fail Refusal { unknown, reason: :node_and_relation } }
+  claim succeeds == is_acceptable(wanted, clauses)
+  claim if fails refusal { refusal.is_true_of(wanted, clauses) }
+
+  if name_of_both_kinds(clauses) is some(unknown) {
+    fail Refusal { unknown, reason: :node_and_relation }
   }
 
-  undenied = Set.of(clauses.flat_map(clause => if clause.is_denied { [] } else { clause.names() }))
-  for unknown in wanted + clauses.flat_map(clause => clause.names()) {
-    if not undenied.has(unknown) { fail Refusal { unknown, reason: :in_no_undenied_clause } }
+  if name_in_no_undenied_clause(wanted, clauses) is some(unknown) {
+    fail Refusal { unknown, reason: :in_no_undenied_clause }
+  }
+
+  if repeated_name(wanted) is some(unknown) { fail Refusal { unknown, reason: :wanted_twice } }
+}
+
+fn name_of_both_kinds<N, R>(clauses: [Clause<N, R>]) -> Text? {
+  claim if result is some(name) { is_of_both_kinds(name, clauses) }
+  claim if result is none {
+    every name: Text { not is_of_both_kinds(name, clauses) }
+  }
+
+  var nodes = Set<Text>()
+  for at, clause in clauses {
+    invariant every name: Text {
+      nodes.has(name) == any i in 0..at { clauses[i].has_as_node(name) }
+    }
+
+    if clause.subject is :unknown(name) { nodes.add(name) }
+    if clause.object is :unknown(name) { nodes.add(name) }
+  }
+
+  for clause in clauses {
+    if clause.link is :plain(:unknown(name)) and nodes.has(name) { return name }
+  }
+
+  none
+}
+
+fn name_in_no_undenied_clause<N, R>(wanted: [Text], clauses: [Clause<N, R>]) -> Text? {
+  claim if result is some(name) { lacks_undenied_clause(name, wanted, clauses) }
+  claim if result is none {
+    every name: Text { not lacks_undenied_clause(name, wanted, clauses) }
+  }
+
+  var undenied = Set<Text>()
+  for at, clause in clauses {
+    invariant every name: Text {
+      undenied.has(name)
+        == any i in 0..at { not clauses[i].is_denied and clauses[i].mentions(name) }
+    }
+
+    if not clause.is_denied { undenied.extend(clause.names()) }
+  }
+
+  for name in names_in(wanted, clauses) {
+    if not undenied.has(name) { return name }
+  }
+
+  none
+}
+
+fn repeated_name(wanted: [Text]) -> Text? {
+  claim if result is some(name) { is_repeated(name, wanted) }
+  claim if result is none {
+    every name: Text { not is_repeated(name, wanted) }
   }
 
   var earlier = Set<Text>()
-  for unknown in wanted {
-    if not earlier.add(unknown) { fail Refusal { unknown, reason: :wanted_twice } }
+  for at, name in wanted {
+    invariant every other: Text {
+      earlier.has(other) == any i in 0..at { wanted[i] == other }
+    }
+
+    invariant every j in 0..at {
+      every i in 0..j { wanted[i] != wanted[j] }
+    }
+
+    if not earlier.add(name) { return name }
   }
+
+  none
+}
+
+// Returns the name of each unknown that's wanted, or is in one of the clauses.
+pub fn names_in<N, R>(wanted: [Text], clauses: [Clause<N, R>]) -> Set<Text> {
+  claim every name: Text {
+    result.has(name) == (wanted.has(name) or any clause in clauses { clause.mentions(name) })
+  }
+
+  var names = Set.of(wanted)
+  for at, clause in clauses {
+    invariant every name: Text {
+      names.has(name) == (wanted.has(name) or any i in 0..at { clauses[i].mentions(name) })
+    }
+
+    names.extend(clause.names())
+  }
+
+  names
 }
 
 // Returns clauses that together hold just when this one does. No chain among them has a blank end,
@@ -71,15 +155,65 @@ internal fn Clause.ends<N: Copy + Owned, R>(self, direction: Direction) -> (Part
   }
 }
 
-// Returns the names of the clause's unknowns, once for each place that they're in.
-internal fn Clause.names(self) -> List<Text> { @node_names() + @relation_names() }
+fn Clause.names(self) -> List<Text> {
+  claim every name: Text { result.has(name) == @mentions(name) }
 
-fn Clause.node_names(self) -> List<Text> { @subject.names() + @object.names() }
-
-fn Clause.relation_names(self) -> List<Text> {
-  if @link is :plain(relation) { relation.names() } else { [] }
+  var names = List<Text>()
+  if @subject is :unknown(name) { names.push(name) }
+  if @link is :plain(:unknown(name)) { names.push(name) }
+  if @object is :unknown(name) { names.push(name) }
+  names
 }
 
-fn Part.names(self) -> List<Text> {
-  if self is :unknown(name) { [name] } else { [] }
+// The claims are written in these terms, which are never compiled.
+
+pub spec fn is_acceptable<N, R>(wanted: [Text], clauses: [Clause<N, R>]) -> Bool {
+  every name: Text {
+    not is_of_both_kinds(name, clauses)
+      and not lacks_undenied_clause(name, wanted, clauses)
+      and not is_repeated(name, wanted)
+  }
 }
+
+// Whether the reason is true of the unknown that the refusal names.
+pub spec fn Refusal.is_true_of<N, R>(self, wanted: [Text], clauses: [Clause<N, R>]) -> Bool {
+  match @reason {
+    :node_and_relation => is_of_both_kinds(@unknown, clauses)
+    :in_no_undenied_clause => lacks_undenied_clause(@unknown, wanted, clauses)
+    :wanted_twice => is_repeated(@unknown, wanted)
+  }
+}
+
+pub spec fn is_of_both_kinds<N, R>(name: Text, clauses: [Clause<N, R>]) -> Bool {
+  (any clause in clauses { clause.has_as_node(name) })
+    and (any clause in clauses { clause.has_as_relation(name) })
+}
+
+pub spec fn lacks_undenied_clause<N, R>(
+  name: Text,
+  wanted: [Text],
+  clauses: [Clause<N, R>],
+) -> Bool {
+  (wanted.has(name) or any clause in clauses { clause.is_denied and clause.mentions(name) })
+    and not any clause in clauses { not clause.is_denied and clause.mentions(name) }
+}
+
+pub spec fn is_repeated(name: Text, wanted: [Text]) -> Bool {
+  any j in 0..wanted.size {
+    any i in 0..j { wanted[i] == name and wanted[j] == name }
+  }
+}
+
+pub spec fn Clause.mentions(self, name: Text) -> Bool {
+  @has_as_node(name) or @has_as_relation(name)
+}
+
+pub spec fn Clause.has_as_node(self, name: Text) -> Bool {
+  @subject.is_named(name) or @object.is_named(name)
+}
+
+pub spec fn Clause.has_as_relation(self, name: Text) -> Bool {
+  @link is :plain(relation) and relation.is_named(name)
+}
+
+pub spec fn Part.is_named(self, name: Text) -> Bool { self is :unknown(own) and own == name }

@@ -4,7 +4,7 @@ pub module
 
 must only panic explicitly
 
-import ./clause
+import ./clause { is_acceptable }
 import ./index { has_no_repeats }
 import ./question
 import ./tree
@@ -133,6 +133,9 @@ pub fn via<R: Owned>(take relation: R, take then: List<Step<R>> = []) -> Step<R>
 // order.
 pub fn Store.ask(self, wanted: [Text], clauses: [Clause<N, R>]) -> List<List<Value<N, R>>>
     fails Refusal {
+  claim succeeds == is_acceptable(wanted, clauses)
+  claim if fails refusal { refusal.is_true_of(wanted, clauses) }
+
   question.ask(@triples, wanted, clauses)
 }
 

@@ -2,7 +2,7 @@
 // takes.
 
 import ./budget { Budget }
-import ./clause { Clause }
+import ./clause { Clause, names_in }
 import ./join { is_ready, join }
 import ./reach { Direction }
 import ./row { Row }
@@ -49,6 +49,8 @@ fn best_within<N: Key + Ordered + Copy + Owned, R: Key + Ordered + Copy + Owned>
   ways: [Way],
   allowance: Int?,
 ) -> Progress<N, R>? {
+  proved require every way in ways { 0 <= way.at < progress.pending.size }
+
   var best: Progress<N, R>? = none
   for way in ways {
     var budget = Budget { left: allowance }
@@ -69,11 +71,13 @@ fn take_way<N: Key + Ordered + Copy + Owned, R: Key + Ordered + Copy + Owned>(
   way: Way,
   edit budget: Budget,
 ) -> Progress<N, R> {
+  proved require 0 <= way.at < progress.pending.size
+
   joined = join(triples, progress.rows, progress.pending[way.at], way.direction, edit budget)
 
-  var pending = progress.pending
+  var pending = copy progress.pending
   _ = pending.remove(way.at)
-  needed = Set.of(wanted + pending.flat_map(clause => clause.names()))
+  needed = names_in(wanted, pending)
   Progress { rows: Set.of(joined.map(row => row.only(needed))).keys(), pending }
 }
 
@@ -83,6 +87,8 @@ fn ways_forward<N: Key + Copy + Owned, R: Key + Copy + Owned>(
   row: Row<N, R>,
   pending: [Clause<N, R>],
 ) -> List<Way> {
+  claim every way in result { 0 <= way.at < pending.size }
+
   var ways = List<Way>()
   for at, clause in pending {
     for direction in Direction.all {

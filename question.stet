@@ -1,6 +1,6 @@
 // Answers a question by joining its clauses, one at a time, to a list of partial answers.
 
-import ./clause { Clause, Refusal, check_question }
+import ./clause { Clause, Refusal, check_question, is_acceptable }
 import ./plan { Progress, advance }
 import ./row { Row }
 import ./triples { Triples }
@@ -11,6 +11,9 @@ pub fn ask<N: Key + Ordered + Copy + Owned, R: Key + Ordered + Copy + Owned>(
   wanted: [Text],
   clauses: [Clause<N, R>],
 ) -> List<List<Value<N, R>>> fails Refusal {
+  claim succeeds == is_acceptable(wanted, clauses)
+  claim if fails refusal { refusal.is_true_of(wanted, clauses) }
+
   check_question(wanted, clauses)
 
   pending = clauses.flat_map(clause => clause.simplified())
