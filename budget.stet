@@ -1,6 +1,6 @@
 // Limits one try at a clause, so that a question can back out of a costly one and try another.
 
-import ./triples { Fact, Triples }
+import ./triples { Fact, Triples, matches }
 
 // Work is counted in lookups, facts read and rows made. With none for `left`, there's no limit.
 pub data Budget { left: Int? }
@@ -10,6 +10,8 @@ pub data OverBudget {}
 // Pays for work that's about to be done.
 pub fn Budget.spend(edit self, work: Int) fails OverBudget {
   proved require work >= 0
+
+  claim if (old self).left is none { succeeds and @left is none }
 
   left = @left else return
   if work > left { fail OverBudget {} }
@@ -24,6 +26,15 @@ pub fn find_within<N: Key + Ordered + Copy + Owned, R: Key + Ordered + Copy + Ow
   object: N?,
   edit budget: Budget,
 ) -> List<Fact<N, R, N>> fails OverBudget {
+  claim if (old budget).left is none { succeeds and budget.left is none }
+  claim if succeeds {
+    every fact: Fact<N, R, N> {
+      result.has(fact)
+        == (triples.has(fact.subject, fact.relation, fact.object)
+          and matches(fact, subject, relation, object))
+    }
+  }
+
   if budget.left is not none { budget.spend(1 + triples.count(subject, relation, object)) }
   triples.find(subject, relation, object)
 }
