@@ -2,8 +2,9 @@
 
 import ./budget { Budget, find_within }
 import ./clause { Clause, Part }
+import ./meaning { Guess, fits_node, holds, is_matched }
 import ./reach { Direction, reach }
-import ./row { Row }
+import ./row { Row, any_allows }
 import ./triples { Triples }
 
 // Whether the row has the values that `join` needs. A denied clause needs all of its unknowns, and
@@ -29,6 +30,14 @@ pub fn join<N: Key + Ordered + Copy + Owned, R: Key + Ordered + Copy + Owned>(
   direction: Direction,
   edit budget: Budget,
 ) -> List<Row<N, R>> {
+  claim if succeeds {
+    every guess: Guess<N, R> {
+      any_allows(result, guess) == (any_allows(rows, guess) and holds(triples, clause, guess))
+    }
+  }
+
+  claim if (old budget).left is none { succeeds and budget.left is none }
+
   match clause.link {
     :plain(_) => rows.flat_map(row => join_plain(triples, row, clause, edit budget))
     :chain(relation) => join_chain(triples, rows, clause, relation, direction, edit budget)
@@ -41,13 +50,23 @@ fn join_plain<N: Key + Ordered + Copy + Owned, R: Key + Ordered + Copy + Owned>(
   clause: Clause<N, R>,
   edit budget: Budget,
 ) -> List<Row<N, R>> {
+  proved require clause.link is :plain(_)
+
+  claim if succeeds {
+    every guess: Guess<N, R> {
+      any_allows(result, guess) == (row.allows(guess) and holds(triples, clause, guess))
+    }
+  }
+
+  claim if (old budget).left is none { succeeds and budget.left is none }
+
   subject = row.node_for(clause.subject)
   relation = row.relation_for(clause.relation())
   object = row.node_for(clause.object)
   if row.settles(clause) {
     budget.spend(1)
-    is_matched = triples.count(subject, relation, object) > 0
-    return if is_matched != clause.is_denied { [row] } else { [] }
+    has_match = triples.count(subject, relation, object) > 0
+    return if has_match != clause.is_denied { [row] } else { [] }
   }
 
   if clause.is_denied { panic("a denied clause waits for its unknowns") }
@@ -64,20 +83,81 @@ fn join_chain<N: Key + Ordered + Copy + Owned, R: Key + Ordered + Copy + Owned>(
   direction: Direction,
   edit budget: Budget,
 ) -> List<Row<N, R>> {
-  (near, far) = clause.ends(direction)
+  proved require clause.link == :chain(relation)
+
+  claim if succeeds {
+    every guess: Guess<N, R> {
+      any_allows(result, guess) == (any_allows(rows, guess) and holds(triples, clause, guess))
+    }
+  }
+
+  claim if (old budget).left is none { succeeds and budget.left is none }
+
+  near = clause.ends(direction).0
   groups = rows.group_by(row => row.node_for(near) else panic("a chain waits for its start"))
 
   var joined = List<Row<N, R>>()
   for start, group in groups {
-    reached = reach(triples, start, relation, direction, goals_of(group, far), edit budget)
-    for row in group {
-      if row.node_for(far) is some(goal) {
-        if reached.has(goal) != clause.is_denied { joined.push(row) }
-      } else {
-        if clause.is_denied { panic("a denied clause waits for its unknowns") }
-        budget.spend(reached.size)
-        joined.append(reached.filter_map(node => row.with_node(far, node)))
+    invariant every guess: Guess<N, R> {
+      any_allows(joined, guess)
+        == (holds(triples, clause, guess) and any row in rows {
+          row.allows(guess) and row.node_for(near) is some(own) and not _rest.has(own)
+        })
+    }
+
+    prove every row in group { rows.has(row) and row.node_for(near) == start }
+    prove every row in rows {
+      if row.node_for(near) == start { group.has(row) }
+    }
+
+    joined.append(join_group(triples, group, clause, relation, direction, start, edit budget))
+  }
+
+  joined
+}
+
+fn join_group<N: Key + Ordered + Copy + Owned, R: Key + Ordered + Copy + Owned>(
+  triples: Triples<N, R, N>,
+  rows: [Row<N, R>],
+  clause: Clause<N, R>,
+  relation: R,
+  direction: Direction,
+  start: N,
+  edit budget: Budget,
+) -> List<Row<N, R>> {
+  proved require clause.link == :chain(relation)
+  proved require every row in rows { row.node_for(clause.ends(direction).0) == start }
+
+  claim if succeeds {
+    every guess: Guess<N, R> {
+      any_allows(result, guess) == (any_allows(rows, guess) and holds(triples, clause, guess))
+    }
+  }
+
+  claim if (old budget).left is none { succeeds and budget.left is none }
+
+  far = clause.ends(direction).1
+  reached = reach(triples, start, relation, direction, goals_of(rows, far), edit budget)
+
+  var joined = List<Row<N, R>>()
+  for at, row in rows {
+    invariant every guess: Guess<N, R> {
+      any_allows(joined, guess)
+        == (holds(triples, clause, guess) and any i in 0..at { rows[i].allows(guess) })
+    }
+
+    prove every guess: Guess<N, R> {
+      if row.allows(guess) {
+        is_matched(triples, clause, guess) == any node in reached { fits_node(far, node, guess) }
       }
+    }
+
+    if row.node_for(far) is some(goal) {
+      if reached.has(goal) != clause.is_denied { joined.push(row) }
+    } else {
+      if clause.is_denied { panic("a denied clause waits for its unknowns") }
+      budget.spend(reached.size)
+      joined.append(reached.filter_map(node => row.with_node(far, node)))
     }
   }
 
@@ -89,6 +169,10 @@ fn goals_of<N: Key + Copy + Owned, R: Key + Copy + Owned>(
   rows: [Row<N, R>],
   far: Part<N>,
 ) -> Set<N>? {
+  claim if result is some(goals) {
+    every row in rows { row.node_for(far) is some(goal) and goals.has(goal) }
+  }
+
   var goals = Set<N>()
   for row in rows { goals.add(try row.node_for(far)) }
   goals

@@ -1,6 +1,7 @@
 // A partial answer: the values that have been found so far for some of a question's unknowns.
 
 import ./clause { Clause, Part }
+import ./meaning { Guess }
 import ./triples { Fact }
 import ./value { Value }
 
@@ -8,7 +9,11 @@ import ./value { Value }
 pub type Row<N: Key + Copy + Owned, R: Key + Copy + Owned> { pairs: List<(Text, Value<N, R>)> }
 Row is Equal
 
-pub fn Row.new() -> Row<N, R> { Row { pairs: [] } }
+pub fn Row.new() -> Row<N, R> {
+  claim every name: Text { result.get(name) is none }
+
+  Row { pairs: [] }
+}
 
 pub fn Row.get(self, name: Text) -> Value<N, R>? { @pairs.first_where(pair => pair.0 == name)?.1 }
 
@@ -39,6 +44,14 @@ pub fn Row.settles(self, clause: Clause<N, R>) -> Bool {
 // Returns the row with the values that a matching fact gives the clause's unknowns, or none if that
 // would give one of them two values.
 pub fn Row.with_fact(self, clause: Clause<N, R>, fact: Fact<N, R, N>) -> Row<N, R>? {
+  claim every guess: Guess<N, R> {
+    (result is some(longer) and longer.allows(guess))
+      == (@allows(guess)
+        and gives(guess, clause.subject, :node(fact.subject))
+        and gives(guess, clause.relation(), :relation(fact.relation))
+        and gives(guess, clause.object, :node(fact.object)))
+  }
+
   var longer = self
   fits = longer.bind(clause.subject, :node(fact.subject))
     and longer.bind(clause.relation(), :relation(fact.relation))
@@ -48,19 +61,61 @@ pub fn Row.with_fact(self, clause: Clause<N, R>, fact: Fact<N, R, N>) -> Row<N, 
 
 // The same, for one end of a chain.
 pub fn Row.with_node(self, end: Part<N>, node: N) -> Row<N, R>? {
+  claim every guess: Guess<N, R> {
+    (result is some(longer) and longer.allows(guess))
+      == (@allows(guess) and gives(guess, end, :node(node)))
+  }
+
   var longer = self
   if longer.bind(end, :node(node)) { longer } else { none }
 }
 
 // If the part is an unknown, gives it the value. Returns false if it already has another.
 fn Row.bind<N, R, T>(edit self, part: Part<T>, take value: Value<N, R>) -> Bool {
+  claim every guess: Guess<N, R> {
+    (result and @allows(guess)) == ((old self).allows(guess) and gives(guess, part, old value))
+  }
+
   :unknown(name) = part else return true
   if @get(name) is some(known) { return known == value }
   @pairs.push((name, value))
+  prove every other: Text {
+    @get(other) == if other == name { some(old value) } else { (old self).get(other) }
+  }
+
   true
 }
 
 // Returns the row with just these unknowns.
 pub fn Row.only(self, names: Set<Text>) -> Row<N, R> {
+  claim every name: Text {
+    result.get(name) == if names.has(name) { @get(name) } else { none }
+  }
+
   Row { pairs: @pairs.filter(pair => names.has(pair.0)) }
+}
+
+// The claims are written in these terms, which are never compiled.
+
+// Whether the guess has each of the row's values.
+pub spec fn Row.allows(self, guess: Guess<N, R>) -> Bool {
+  every name: Text {
+    if @get(name) is some(value) { guess.get(name) == value }
+  }
+}
+
+pub spec fn any_allows<N: Key + Copy + Owned, R: Key + Copy + Owned>(
+  rows: [Row<N, R>],
+  guess: Guess<N, R>,
+) -> Bool {
+  any row in rows { row.allows(guess) }
+}
+
+// Whether the guess has this value for the part, if that's an unknown.
+pub spec fn gives<N: Equal, R: Equal, T>(
+  guess: Guess<N, R>,
+  part: Part<T>,
+  value: Value<N, R>,
+) -> Bool {
+  part is not :unknown(name) or guess.get(name) == value
 }

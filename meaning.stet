@@ -1,0 +1,53 @@
+// What a question means, in the terms that its claims use. None of this is compiled.
+
+import ./clause { Clause, Part }
+import ./reach { leads }
+import ./triples { Triples }
+import ./value { Value }
+
+// A value for each of some unknowns, by name.
+pub type Guess<N, R> = SpecMap<Text, Value<N, R>>
+
+pub spec fn holds<N: Key + Ordered + Copy + Owned, R: Key + Ordered + Copy + Owned>(
+  triples: Triples<N, R, N>,
+  clause: Clause<N, R>,
+  guess: Guess<N, R>,
+) -> Bool {
+  is_matched(triples, clause, guess) != clause.is_denied
+}
+
+pub spec fn is_matched<N: Key + Ordered + Copy + Owned, R: Key + Ordered + Copy + Owned>(
+  triples: Triples<N, R, N>,
+  clause: Clause<N, R>,
+  guess: Guess<N, R>,
+) -> Bool {
+  match clause.link {
+    :plain(relation) => any s: N, r: R, o: N {
+      triples.has(s, r, o)
+        and fits_node(clause.subject, s, guess)
+        and fits_relation(relation, r, guess)
+        and fits_node(clause.object, o, guess)
+    }
+    :chain(relation) => any s: N, o: N {
+      leads(triples, s, relation, o)
+        and fits_node(clause.subject, s, guess)
+        and fits_node(clause.object, o, guess)
+    }
+  }
+}
+
+pub spec fn fits_node<N: Equal, R>(part: Part<N>, node: N, guess: Guess<N, R>) -> Bool {
+  match part {
+    :value(given) => given == node
+    :unknown(name) => guess.get(name) is some(:node(guessed)) and guessed == node
+    :blank => true
+  }
+}
+
+pub spec fn fits_relation<N, R: Equal>(part: Part<R>, relation: R, guess: Guess<N, R>) -> Bool {
+  match part {
+    :value(given) => given == relation
+    :unknown(name) => guess.get(name) is some(:relation(guessed)) and guessed == relation
+    :blank => true
+  }
+}
