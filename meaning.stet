@@ -8,6 +8,34 @@ import ./value { Value }
 // A value for each of some unknowns, by name.
 pub type Guess<N, R> = SpecMap<Text, Value<N, R>>
 
+// Whether some values of the unknowns make every clause hold, and give the wanted ones this answer.
+pub spec fn is_answer<N: Key + Ordered + Copy + Owned, R: Key + Ordered + Copy + Owned>(
+  triples: Triples<N, R, N>,
+  wanted: [Text],
+  clauses: [Clause<N, R>],
+  answer: [Value<N, R>],
+) -> Bool {
+  any guess: Guess<N, R> {
+    all_hold(triples, clauses, guess) and reads_as(guess, wanted, answer)
+  }
+}
+
+pub spec fn reads_as<N: Equal, R: Equal>(
+  guess: Guess<N, R>,
+  wanted: [Text],
+  answer: [Value<N, R>],
+) -> Bool {
+  answer.size == wanted.size and every i, name in wanted { guess.get(name) == answer[i] }
+}
+
+pub spec fn all_hold<N: Key + Ordered + Copy + Owned, R: Key + Ordered + Copy + Owned>(
+  triples: Triples<N, R, N>,
+  clauses: [Clause<N, R>],
+  guess: Guess<N, R>,
+) -> Bool {
+  every clause in clauses { holds(triples, clause, guess) }
+}
+
 pub spec fn holds<N: Key + Ordered + Copy + Owned, R: Key + Ordered + Copy + Owned>(
   triples: Triples<N, R, N>,
   clause: Clause<N, R>,
@@ -21,6 +49,7 @@ pub spec fn is_matched<N: Key + Ordered + Copy + Owned, R: Key + Ordered + Copy 
   clause: Clause<N, R>,
   guess: Guess<N, R>,
 ) -> Bool {
+  opaque
   match clause.link {
     :plain(relation) => any s: N, r: R, o: N {
       triples.has(s, r, o)

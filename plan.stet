@@ -1,12 +1,16 @@
 // Chooses which of a question's clauses to join next. The choice affects only the time that it
 // takes.
 
+part proofs/dropping
+
 import ./budget { Budget }
 import ./clause { Clause, names_in }
 import ./join { is_ready, join }
+import ./meaning { Guess, all_hold, holds, is_matched, reads_as }
 import ./reach { Direction }
-import ./row { Row }
+import ./row { Row, any_allows }
 import ./triples { Triples }
+import ./value { Value }
 
 // A question that's partly answered: the partial answers, and the clauses that they've yet to meet.
 pub data Progress<N: Key + Copy + Owned, R: Key + Copy + Owned> {
@@ -27,6 +31,10 @@ pub fn advance<N: Key + Ordered + Copy + Owned, R: Key + Ordered + Copy + Owned>
 ) -> Progress<N, R> {
   proved require not progress.rows.is_empty()
 
+  claim result.has_answers_of(progress, triples, wanted)
+  claim result.pending.size < progress.pending.size
+  claim terminates
+
   ways = ways_forward(progress.rows[0], progress.pending)
   if ways.is_empty() {
     panic("an accepted question always has a clause that's ready")
@@ -35,6 +43,9 @@ pub fn advance<N: Key + Ordered + Copy + Owned, R: Key + Ordered + Copy + Owned>
   // The first budget allows a few matches for each row. With no choice to make, it needs none.
   var allowance: Int? = if ways.size == 1 { none } else { 8 * progress.rows.size }
   loop {
+    invariant allowance is not some(limit) or limit > 0
+    decreases if allowance is some(limit) { (1 << 63) - limit } else { 0 }
+
     if best_within(triples, wanted, progress, ways, allowance) is some(next) { return next }
     allowance = allowance?.checked_mul(2)
   }
@@ -51,8 +62,20 @@ fn best_within<N: Key + Ordered + Copy + Owned, R: Key + Ordered + Copy + Owned>
 ) -> Progress<N, R>? {
   proved require every way in ways { 0 <= way.at < progress.pending.size }
 
+  claim if result is some(next) {
+    next.has_answers_of(progress, triples, wanted) and next.pending.size < progress.pending.size
+  }
+
+  claim if allowance is none and not ways.is_empty() { result is not none }
+
   var best: Progress<N, R>? = none
-  for way in ways {
+  for at, way in ways {
+    invariant if best is some(next) {
+      next.has_answers_of(progress, triples, wanted) and next.pending.size < progress.pending.size
+    }
+
+    invariant if allowance is none and at > 0 { best is not none }
+
     var budget = Budget { left: allowance }
     next = take_way(triples, wanted, progress, way, edit budget) catch _ { continue }
     if next.rows.size <= progress.rows.size { return next }
@@ -73,12 +96,44 @@ fn take_way<N: Key + Ordered + Copy + Owned, R: Key + Ordered + Copy + Owned>(
 ) -> Progress<N, R> {
   proved require 0 <= way.at < progress.pending.size
 
+  claim if succeeds {
+    result.has_answers_of(progress, triples, wanted) and result.pending.size < progress.pending.size
+  }
+
+  claim if (old budget).left is none { succeeds }
+
   joined = join(triples, progress.rows, progress.pending[way.at], way.direction, edit budget)
 
   var pending = copy progress.pending
   _ = pending.remove(way.at)
   needed = names_in(wanted, pending)
-  Progress { rows: Set.of(joined.map(row => row.only(needed))).keys(), pending }
+  kept = joined.map(row => row.only(needed))
+  rows = Set.of(kept).keys()
+
+  prove every guess: Guess<N, R> {
+    all_hold(triples, progress.pending, guess)
+      == (holds(triples, progress.pending[way.at], guess) and all_hold(triples, pending, guess))
+  }
+
+  prove every answer: List<Value<N, R>> {
+    can_give(triples, wanted, joined, pending, answer)
+      == can_give(triples, wanted, progress.rows, progress.pending, answer)
+  }
+
+  prove every guess: Guess<N, R> { any_allows(rows, guess) == any_allows(kept, guess) }
+  prove every answer: List<Value<N, R>> {
+    can_give(triples, wanted, kept, pending, answer)
+      == can_give(triples, wanted, joined, pending, answer)
+  } by {
+    dropping_keeps_answers(triples, wanted, joined, kept, pending, needed, answer)
+  }
+
+  prove every answer: List<Value<N, R>> {
+    can_give(triples, wanted, kept, pending, answer)
+      == can_give(triples, wanted, rows, pending, answer)
+  }
+
+  Progress { rows, pending }
 }
 
 // Returns the position of each clause that could be joined next, and in which direction. All of a
@@ -97,4 +152,33 @@ fn ways_forward<N: Key + Copy + Owned, R: Key + Copy + Owned>(
   }
 
   ways
+}
+
+// The claims are written in these terms, which are never compiled.
+
+pub spec fn Progress.has_answers_of<N: Key + Ordered + Copy + Owned, R: Key + Ordered + Copy + Owned>(
+  self,
+  earlier: Progress<N, R>,
+  triples: Triples<N, R, N>,
+  wanted: [Text],
+) -> Bool {
+  every answer: List<Value<N, R>> {
+    can_give(triples, wanted, @rows, @pending, answer)
+      == can_give(triples, wanted, earlier.rows, earlier.pending, answer)
+  }
+}
+
+// Whether one of the rows can be completed so that the pending clauses hold, and give this answer.
+pub spec fn can_give<N: Key + Ordered + Copy + Owned, R: Key + Ordered + Copy + Owned>(
+  triples: Triples<N, R, N>,
+  wanted: [Text],
+  rows: [Row<N, R>],
+  pending: [Clause<N, R>],
+  answer: [Value<N, R>],
+) -> Bool {
+  any guess: Guess<N, R> {
+    any_allows(rows, guess)
+      and all_hold(triples, pending, guess)
+      and reads_as(guess, wanted, answer)
+  }
 }

@@ -119,3 +119,24 @@ pub spec fn gives<N: Equal, R: Equal, T>(
 ) -> Bool {
   part is not :unknown(name) or guess.get(name) == value
 }
+
+// Returns the guess with the row's values in place of its own.
+pub spec fn Row.imposed_on(self, guess: Guess<N, R>) -> Guess<N, R> {
+  opaque
+
+  claim every name: Text { result.get(name) == (@get(name) else guess.get(name)) }
+
+  with_pairs(guess, @pairs)
+}
+
+spec fn with_pairs<N: Copy + Owned, R: Copy + Owned>(
+  guess: Guess<N, R>,
+  pairs: [(Text, Value<N, R>)],
+) -> Guess<N, R> {
+  claim every name: Text {
+    result.get(name) == (pairs.first_where(pair => pair.0 == name)?.1 else guess.get(name))
+  }
+
+  first = pairs.first() else return guess
+  with_pairs(guess, pairs[1..]).with_entry(first.0, first.1)
+}
