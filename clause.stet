@@ -127,19 +127,6 @@ pub fn names_in<N, R>(wanted: [Text], clauses: [Clause<N, R>]) -> Set<Text> {
   names
 }
 
-// Returns clauses that together hold just when this one does. No chain among them has a blank end,
-// and a chain between two unknowns comes with a plain clause that finds where it can start.
-internal fn Clause.simplified<N: Copy + Owned, R: Copy + Owned>(self) -> List<Clause<N, R>> {
-  :chain(relation) = @link else return [self]
-  one_fact = Clause { ..self, link: :plain(:value(relation)) }
-
-  // Some chain leaves a node just if some fact does, and the same goes for arriving.
-  if @subject is :blank or @object is :blank { return [one_fact] }
-
-  has_no_start = not @is_denied and @subject is :unknown(_) and @object is :unknown(_)
-  if has_no_start { [self, Clause { ..one_fact, object: :blank }] } else { [self] }
-}
-
 internal fn Clause.relation<N, R: Copy + Owned>(self) -> Part<R> {
   match @link {
     :plain(part) => part

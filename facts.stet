@@ -6,6 +6,7 @@ must only panic explicitly
 
 import ./clause { is_acceptable }
 import ./index { has_no_repeats }
+import ./meaning { is_answer, is_in_answer_order }
 import ./question
 import ./tree
 import ./triples { is_in_lookup_order, matches, reads_one_stretch }
@@ -135,6 +136,14 @@ pub fn Store.ask(self, wanted: [Text], clauses: [Clause<N, R>]) -> List<List<Val
     fails Refusal {
   claim succeeds == is_acceptable(wanted, clauses)
   claim if fails refusal { refusal.is_true_of(wanted, clauses) }
+  claim if succeeds {
+    every answer: List<Value<N, R>> {
+      result.has(answer) == is_answer(@triples, wanted, clauses, answer)
+    }
+  }
+
+  claim if succeeds { has_no_repeats(result) and is_in_answer_order(result) }
+  claim terminates
 
   question.ask(@triples, wanted, clauses)
 }

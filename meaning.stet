@@ -80,3 +80,26 @@ pub spec fn fits_relation<N, R: Equal>(part: Part<R>, relation: R, guess: Guess<
     :blank => true
   }
 }
+
+// Whether the answers ascend by their first values, then by their second, and so on.
+pub spec fn is_in_answer_order<N: Ordered, R: Ordered>(answers: [List<Value<N, R>>]) -> Bool {
+  every j in 0..answers.size {
+    every i in 0..j { comes_before(answers[i], answers[j]) }
+  }
+}
+
+pub spec fn comes_before<N: Ordered, R: Ordered>(a: [Value<N, R>], b: [Value<N, R>]) -> Bool {
+  any at in 0..min(a.size, b.size) {
+    is_less(a[at], b[at]) and every i in 0..at { a[i] == b[i] }
+  }
+}
+
+// An unknown is of one kind in all of a question's answers, so the last two arms never decide.
+pub spec fn is_less<N: Ordered, R: Ordered>(a: Value<N, R>, b: Value<N, R>) -> Bool {
+  match (a, b) {
+    (:node(x), :node(y)) => x < y
+    (:relation(x), :relation(y)) => x < y
+    (:relation(_), :node(_)) => true
+    (:node(_), :relation(_)) => false
+  }
+}

@@ -19,11 +19,10 @@ pub Value<N: Shown, R: Shown> is Shown {
   }
 }
 
-// A variant has no order of its own. An unknown is of one kind in every answer, so only one of
-// these lists decides.
-pub fn sort_key<N: Copy + Owned, R: Copy + Owned>(value: Value<N, R>) -> (List<N>, List<R>) {
-  match value {
-    :node(node) => ([node], [])
-    :relation(relation) => ([], [relation])
+// An unknown is of one kind in all of a question's answers, so a node never meets a relation here.
+internal fn Value.is_before<N: Ordered, R: Ordered>(self, other: Value<N, R>) -> Bool {
+  match self {
+    :node(a) => other is :node(b) and a < b
+    :relation(a) => other is not :relation(b) or a < b
   }
 }

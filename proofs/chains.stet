@@ -15,6 +15,25 @@ pub proof fn fact_is_chain<N: Key + Ordered + Copy + Owned, R: Key + Ordered + C
   prove is_chain(triples, subject, relation, object, Trail { nodes: [subject, object] })
 }
 
+pub proof fn chain_has_ends<N: Key + Ordered + Copy + Owned, R: Key + Ordered + Copy + Owned>(
+  triples: Triples<N, R, N>,
+  subject: N,
+  relation: R,
+  object: N,
+) {
+  require leads(triples, subject, relation, object)
+
+  claim any second: N { triples.has(subject, relation, second) }
+  claim any last: N { triples.has(last, relation, object) }
+
+  prove every trail: Trail<N> {
+    if is_chain(triples, subject, relation, object, trail) {
+      triples.has(subject, relation, trail.nodes[1])
+        and triples.has(trail.nodes[trail.nodes.size - 2], relation, object)
+    }
+  }
+}
+
 proof fn chains_join<N: Key + Ordered + Copy + Owned, R: Key + Ordered + Copy + Owned>(
   triples: Triples<N, R, N>,
   subject: N,
