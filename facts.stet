@@ -155,6 +155,9 @@ pub fn plain<N: Owned, R: Owned>(
   take relation: Part<R>,
   take object: Part<N>,
 ) -> Clause<N, R> {
+  claim identical(result.subject, old subject) and identical(result.object, old object)
+  claim result.link is :plain(kept) and identical(kept, old relation) and not result.is_denied
+
   Clause { subject, link: :plain(relation), object, is_denied: false }
 }
 
@@ -165,11 +168,16 @@ pub fn chain<N: Owned, R: Owned>(
   take relation: R,
   take object: Part<N>,
 ) -> Clause<N, R> {
+  claim identical(result.subject, old subject) and identical(result.object, old object)
+  claim result.link is :chain(kept) and identical(kept, old relation) and not result.is_denied
+
   Clause { subject, link: :chain(relation), object, is_denied: false }
 }
 
 // Makes a clause that holds just when the given one doesn't.
 pub fn denied<N: Owned, R: Owned>(take given: Clause<N, R>) -> Clause<N, R> {
+  claim identical(result, Clause { ..old given, is_denied: not (old given).is_denied })
+
   Clause { ..given, is_denied: not given.is_denied }
 }
 

@@ -2,10 +2,11 @@
 
 import ./budget { Budget, find_within }
 import ./clause { Clause, Part }
+import ./index { fits }
 import ./meaning { Guess, fits_node, holds, is_matched }
-import ./reach { Direction, reach }
-import ./row { Row, any_allows }
-import ./triples { Triples }
+import ./reach { Direction, reach, reaches }
+import ./row { Row, any_allows, is_bound_to }
+import ./triples { Fact, Triples }
 
 // Whether the row has the values that `join` needs. A denied clause needs all of its unknowns, and
 // a chain needs the end that it starts from. A plain clause is only joined forwards.
@@ -70,8 +71,32 @@ fn join_plain<N: Key + Ordered + Copy + Owned, R: Key + Ordered + Copy + Owned>(
   }
 
   if clause.is_denied { panic("a denied clause waits for its unknowns") }
-  find_within(triples, subject, relation, object, edit budget)
-    .filter_map(fact => row.with_fact(clause, fact))
+  facts = find_within(triples, subject, relation, object, edit budget)
+  prove every s: N, r: R, o: N {
+    if triples.has(s, r, o) and fits(subject, s) and fits(relation, r) and fits(object, o) {
+      facts.has(Fact { subject: s, relation: r, object: o })
+    }
+  }
+
+  prove every guess: Guess<N, R> {
+    if row.allows(guess) {
+      is_matched(triples, clause, guess) == any fact in facts { is_bound_to(clause, fact, guess) }
+    }
+  } by {
+    unfold is_matched(triples, clause, guess)
+  }
+
+  var joined = List<Row<N, R>>()
+  for at, fact in facts {
+    invariant every guess: Guess<N, R> {
+      any_allows(joined, guess)
+        == (row.allows(guess) and any i in 0..at { is_bound_to(clause, facts[i], guess) })
+    }
+
+    if row.with_fact(clause, fact) is some(longer) { joined.push(longer) }
+  }
+
+  joined
 }
 
 // Rows that start the chain from the same node share one search.
@@ -150,6 +175,14 @@ fn join_group<N: Key + Ordered + Copy + Owned, R: Key + Ordered + Copy + Owned>(
       if row.allows(guess) {
         is_matched(triples, clause, guess) == any node in reached { fits_node(far, node, guess) }
       }
+    } by {
+      prove fits_node(clause.ends(direction).0, start, guess)
+      chain_from_known_end(triples, clause, relation, direction, start, guess)
+      prove every node: N {
+        if fits_node(far, node, guess) {
+          reached.has(node) == reaches(triples, start, relation, node, direction)
+        }
+      }
     }
 
     if row.node_for(far) is some(goal) {
@@ -176,4 +209,24 @@ fn goals_of<N: Key + Copy + Owned, R: Key + Copy + Owned>(
   var goals = Set<N>()
   for row in rows { goals.add(try row.node_for(far)) }
   goals
+}
+
+proof fn chain_from_known_end<N: Key + Ordered + Copy + Owned, R: Key + Ordered + Copy + Owned>(
+  triples: Triples<N, R, N>,
+  clause: Clause<N, R>,
+  relation: R,
+  direction: Direction,
+  start: N,
+  guess: Guess<N, R>,
+) {
+  require clause.link == :chain(relation)
+  require clause.ends(direction).0 is not :blank, fits_node(clause.ends(direction).0, start, guess)
+
+  claim is_matched(triples, clause, guess) == any node: N {
+    reaches(triples, start, relation, node, direction)
+      and fits_node(clause.ends(direction).1, node, guess)
+  }
+
+  unfold is_matched(triples, clause, guess)
+  cases direction
 }

@@ -3,7 +3,7 @@
 
 import cost
 
-import ./facts { Fact, Store, Triples, via }
+import ./facts { Fact, Store, Triples, chain, denied, plain, via }
 
 // Stands for a record of a user's own.
 pub data Place { name: Text, floor: Int }
@@ -45,6 +45,13 @@ fn use_store<N: Key + Ordered + Copy + Owned, R: Key + Ordered + Copy + Owned>(
   _ = store.find(node)
   _ = store.count(node)
   _ = store.follow(node, [via(relation)])
+  _ = store.ask(
+    ["x"],
+    [
+      plain(:unknown("x"), :value(relation), :blank),
+      denied(chain(:value(node), relation, :unknown("x"))),
+    ],
+  )
 }
 
 fn use_triples<S: Key + Ordered + Copy + Owned, R: Key + Ordered + Copy + Owned, O: Key + Ordered + Copy + Owned>(

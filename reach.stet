@@ -3,7 +3,7 @@
 part proofs/chains
 
 import ./budget { Budget, find_within }
-import ./triples { Triples }
+import ./triples { Fact, Triples }
 
 // Forwards is from a fact's subject to its object.
 pub type Direction = forwards | backwards
@@ -113,8 +113,26 @@ fn neighbors<N: Key + Ordered + Copy + Owned, R: Key + Ordered + Copy + Owned>(
   claim if (old budget).left is none { succeeds and budget.left is none }
 
   match direction {
-    :forwards => find_within(triples, node, relation, none, edit budget).map(fact => fact.object)
-    :backwards => find_within(triples, none, relation, node, edit budget).map(fact => fact.subject)
+    :forwards => {
+      facts = find_within(triples, node, relation, none, edit budget)
+      prove every object: N {
+        if triples.has(node, relation, object) {
+          facts.has(Fact { subject: node, relation, object })
+        }
+      }
+
+      facts.map(fact => fact.object)
+    }
+    :backwards => {
+      facts = find_within(triples, none, relation, node, edit budget)
+      prove every subject: N {
+        if triples.has(subject, relation, node) {
+          facts.has(Fact { subject, relation, object: node })
+        }
+      }
+
+      facts.map(fact => fact.subject)
+    }
   }
 }
 

@@ -46,10 +46,7 @@ pub fn Row.settles(self, clause: Clause<N, R>) -> Bool {
 pub fn Row.with_fact(self, clause: Clause<N, R>, fact: Fact<N, R, N>) -> Row<N, R>? {
   claim every guess: Guess<N, R> {
     (result is some(longer) and longer.allows(guess))
-      == (@allows(guess)
-        and gives(guess, clause.subject, :node(fact.subject))
-        and gives(guess, clause.relation(), :relation(fact.relation))
-        and gives(guess, clause.object, :node(fact.object)))
+      == (@allows(guess) and is_bound_to(clause, fact, guess))
   }
 
   var longer = self
@@ -109,6 +106,17 @@ pub spec fn any_allows<N: Key + Copy + Owned, R: Key + Copy + Owned>(
   guess: Guess<N, R>,
 ) -> Bool {
   any row in rows { row.allows(guess) }
+}
+
+// Whether the guess has the fact's parts for the clause's unknowns.
+pub spec fn is_bound_to<N: Key + Copy + Owned, R: Key + Copy + Owned>(
+  clause: Clause<N, R>,
+  fact: Fact<N, R, N>,
+  guess: Guess<N, R>,
+) -> Bool {
+  gives(guess, clause.subject, :node(fact.subject))
+    and gives(guess, clause.relation(), :relation(fact.relation))
+    and gives(guess, clause.object, :node(fact.object))
 }
 
 // Whether the guess has this value for the part, if that's an unknown.
