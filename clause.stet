@@ -99,10 +99,6 @@ fn repeated_name(wanted: [Text]) -> Text? {
       earlier.has(other) == any i in 0..at { wanted[i] == other }
     }
 
-    invariant every j in 0..at {
-      every i in 0..j { wanted[i] != wanted[j] }
-    }
-
     if not earlier.add(name) { return name }
   }
 

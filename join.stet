@@ -226,7 +226,4 @@ proof fn chain_from_known_end<N: Key + Ordered + Copy + Owned, R: Key + Ordered 
     reaches(triples, start, relation, node, direction)
       and fits_node(clause.ends(direction).1, node, guess)
   }
-
-  unfold is_matched(triples, clause, guess)
-  cases direction
 }

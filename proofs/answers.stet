@@ -13,20 +13,18 @@ proof fn one_fact_settles_blank_end<N: Key + Ordered + Copy + Owned, R: Key + Or
   claim is_matched(triples, Clause { ..clause, link: :plain(:value(relation)) }, guess)
     == is_matched(triples, clause, guess)
 
-  one_fact = Clause { ..clause, link: :plain(:value(relation)) }
-  unfold is_matched(triples, clause, guess)
-  unfold is_matched(triples, one_fact, guess)
   prove every s: N, o: N {
     if triples.has(s, relation, o) { leads(triples, s, relation, o) }
   } by {
     fact_is_chain(triples, s, relation, o)
   }
 
+  // The other way round, a chain's first fact or its last one fits, since the blank takes any node.
   prove every s: N, o: N {
     if leads(triples, s, relation, o)
         and fits_node(clause.subject, s, guess)
         and fits_node(clause.object, o, guess) {
-      is_matched(triples, one_fact, guess)
+      is_matched(triples, Clause { ..clause, link: :plain(:value(relation)) }, guess)
     }
   } by {
     chain_has_ends(triples, s, relation, o)
@@ -78,11 +76,6 @@ proof fn one_comes_first<N: Ordered + Copy + Owned, R: Ordered + Copy + Owned>(
   require a.size == b.size
 
   claim a == b or comes_before(a, b) or comes_before(b, a)
-
-  if range_list(0, a.size).find_where(i => a[i] != b[i]) is some(at) {
-    prove every i in 0..at { a[i] == b[i] }
-    prove is_less(a[at], b[at]) or is_less(b[at], a[at])
-  }
 }
 
 proof fn order_is_transitive<N: Ordered + Copy + Owned, R: Ordered + Copy + Owned>(

@@ -25,13 +25,6 @@ pub proof fn chain_has_ends<N: Key + Ordered + Copy + Owned, R: Key + Ordered + 
 
   claim any second: N { triples.has(subject, relation, second) }
   claim any last: N { triples.has(last, relation, object) }
-
-  prove every trail: Trail<N> {
-    if is_chain(triples, subject, relation, object, trail) {
-      triples.has(subject, relation, trail.nodes[1])
-        and triples.has(trail.nodes[trail.nodes.size - 2], relation, object)
-    }
-  }
 }
 
 proof fn chains_join<N: Key + Ordered + Copy + Owned, R: Key + Ordered + Copy + Owned>(
@@ -140,8 +133,6 @@ proof fn later_nodes_are_inside<N: Key + Ordered + Copy + Owned, R: Key + Ordere
   if at > 1 {
     later_nodes_are_inside(triples, subject, relation, object, trail, inside, at - 1)
   }
-
-  prove is_step(triples, trail.nodes[at - 1], relation, trail.nodes[at], :forwards)
 }
 
 proof fn earlier_nodes_are_inside<N: Key + Ordered + Copy + Owned, R: Key + Ordered + Copy + Owned>(
@@ -162,6 +153,4 @@ proof fn earlier_nodes_are_inside<N: Key + Ordered + Copy + Owned, R: Key + Orde
   if at < trail.nodes.size - 2 {
     earlier_nodes_are_inside(triples, subject, relation, object, trail, inside, at + 1)
   }
-
-  prove is_step(triples, trail.nodes[at + 1], relation, trail.nodes[at], :backwards)
 }

@@ -75,7 +75,4 @@ proof fn only_own_unknowns_matter<N: Key + Ordered + Copy + Owned, R: Key + Orde
   }
 
   claim is_matched(triples, clause, a) == is_matched(triples, clause, b)
-
-  unfold is_matched(triples, clause, a)
-  unfold is_matched(triples, clause, b)
 }
