@@ -1,7 +1,15 @@
 # Notes
 
 ## Open questions about the spec
-None. The owner has settled these:
+**Should a copy be refused if it would give another node a second value?** If "is in" is
+single-valued and the goblin is in the cave, copying the cave to a grotto would put the goblin in
+both. The ticket on copying doesn't list that among its refusals, but it would break rule 4. Moving
+the goblin, or leaving that fact out, would break rule 11. So for now the copy is refused, with a
+third reason. That happens just when some other node has the original as its value for a
+single-valued relation. So a room with something in it can't be copied, nor can either half of a
+one-to-one pair.
+
+The owner has settled these:
 - **A Store's subjects and objects have one type.** An inverse swaps them, and a walk makes each
   object the next subject. `Triples<Subject, Relation, Object>` has three types, with the same
   lookups, but no declarations, walks or questions.
@@ -29,6 +37,8 @@ None. The owner has settled these:
    write its clauses.
 9. A question changes nothing, and ends even if the facts loop.
 10. Each lookup that a question makes reads one contiguous stretch of one index.
+11. A copy has the same facts as the original, and the original keeps all of its own.
+12. A copy that's refused changes nothing.
 
 ## Other rules
 - Asserting a fact that's there, retracting one that isn't, or repeating a declaration changes
@@ -46,3 +56,8 @@ None. The owner has settled these:
 - Any text can name an unknown, even an empty one or `_`. Names are compared exactly, and never
   clash with values.
 - A question has no limit on its clauses, its work or its answers.
+- If a copy has several faults, its refusal names one: an original that's in no fact comes first,
+  then a copy that's already in one, and then a second value. Of the nodes that would have a second
+  value it names the least, with the least of its relations that would.
+- A node is in a fact only as its subject or its object. So a name that's only a relation, or whose
+  facts have all been retracted, can't be copied, and is free for a copy.
