@@ -63,10 +63,29 @@ pub Conflict<N: Shown, R: Shown> is Shown {
   fn text(self) -> Text {
     match self {
       :has_inverse(relation, inverse) => "the inverse of \"{relation}\" is already \"{inverse}\""
-      :two_values(a, b) => "\"{a.subject}\" would have two values for \"{a.relation}\": "
-        + "\"{a.object}\" and \"{b.object}\""
+      :two_values(a, b) => two_values_text(a, b)
     }
   }
+}
+
+// Why a node wasn't copied.
+pub type CopyRefusal<N, R> =
+  | in_no_fact(N)                             // The original is in no fact.
+  | already_in_a_fact(N)                      // The copy is already in one.
+  | two_values(Fact<N, R, N>, Fact<N, R, N>)  // A single value, and the copy that would rival it.
+
+pub CopyRefusal<N: Shown, R: Shown> is Shown {
+  fn text(self) -> Text {
+    match self {
+      :in_no_fact(node) => "\"{node}\" is in no fact"
+      :already_in_a_fact(node) => "\"{node}\" is already in a fact"
+      :two_values(a, b) => two_values_text(a, b)
+    }
+  }
+}
+
+fn two_values_text<N: Shown, R: Shown>(a: Fact<N, R, N>, b: Fact<N, R, N>) -> Text {
+  "\"{a.subject}\" would have two values for \"{a.relation}\": \"{a.object}\" and \"{b.object}\""
 }
 
 pub fn Store.new() -> Store<N, R> {
@@ -315,6 +334,45 @@ fn Store.with_inverse(self, subject: N, relation: R, object: N) -> List<Fact<N, 
   fact = Fact { subject, relation, object }
   inverse = @inverses.get(relation) else return [fact]
   if inverse == relation and subject == object { [fact] } else { [fact, turned(fact, inverse)] }
+}
+
+// Gives a new node each of the original's facts, at either end, and returns them in ascending
+// order. It's refused, and nothing changes, if the original is in no fact, if the new name is in
+// one, or if another node has the original as its value for a single-valued relation.
+pub fn Store.copy_node(edit self, original: N, new_name: N) -> List<Fact<N, R, N>>
+    fails CopyRefusal<N, R> {
+  if not @is_in_a_fact(original) { fail :in_no_fact(original) }
+  if @is_in_a_fact(new_name) { fail :already_in_a_fact(new_name) }
+
+  incoming = @find(object: original)
+  for fact in incoming {
+    if fact.subject != original and @is_single_valued(fact.relation) {
+      fail :two_values(fact, Fact { ..fact, object: new_name })
+    }
+  }
+
+  // A fact's inverse has the same two ends, so it's among these too.
+  var copies = (@find(subject: original) + incoming).map(fact => renamed(fact, original, new_name))
+  copies.sort()
+  copies.dedup()  // A fact with the original at both ends was found twice.
+  @triples.add_all(copies)
+}
+
+fn Store.is_in_a_fact(self, node: N) -> Bool {
+  @count(subject: node) > 0 or @count(object: node) > 0
+}
+
+// Returns a fact with `new_name` at each end that has `original`.
+fn renamed<N: Equal + Copy + Owned, R: Copy + Owned>(
+  fact: Fact<N, R, N>,
+  original: N,
+  new_name: N,
+) -> Fact<N, R, N> {
+  Fact {
+    subject: if fact.subject == original { new_name } else { fact.subject },
+    relation: fact.relation,
+    object: if fact.object == original { new_name } else { fact.object },
+  }
 }
 
 // Declares that `a relation b` holds exactly when `b inverse a` does. The facts that are already
