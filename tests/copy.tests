@@ -116,6 +116,17 @@ test "neither half of a one-to-one pair can be copied" {
   expect refusal(edit world, each("Ann", "Bob"), "Cy") is :two_values(_, _)
 }
 
+test "of several second values, the least subject's is named, with its least relation" {
+  var world = dungeon()
+  for relation in ["sleeps in", "hides in"] {
+    world.declare_single_valued(relation)
+    _ = world.assert("bat", relation, "cave")
+  }
+
+  expect refusal(edit world, "cave", "grotto")
+    is :two_values(Fact { subject: "bat", relation: "hides in", .. }, _)
+}
+
 test "a node that's its own single value can be copied" {
   var world = dungeon()
   _ = world.assert("maze", "is in", "maze")

@@ -7,9 +7,13 @@ import facts { Store }
 type Node = Int where 0 <= it <= 2
 type Relation = Int where 0 <= it <= 2
 
+// A copy has two more names to choose from, so that one is often free.
+type Name = Int where 0 <= it <= 4
+
 type Step =
   | assert(Node, Relation, Node)
   | retract(Node, Relation, Node)
+  | copy_node(Name, Name)
   | declare_inverse(Relation, Relation)
   | declare_symmetric(Relation)
   | declare_single_valued(Relation)
@@ -32,6 +36,8 @@ fn Model.are_rivals(self, a: Triple, b: Triple) -> Bool {
   @single_valued.has(a.1) and a.0 == b.0 and a.1 == b.1 and a.2 != b.2
 }
 
+fn Model.mentions(self, node: Int) -> Bool { @triples.any(((s, _, o)) => s == node or o == node) }
+
 // Returns the model after a step, or none if the step has to be refused.
 fn Model.after(self, step: Step) -> Model? {
   var next = self
@@ -44,6 +50,18 @@ fn Model.after(self, step: Step) -> Model? {
       next.triples.extend(newcomers)
     }
     :retract(s, r, o) => next.triples.retain(triple => not @companions(triple).has((s, r, o)))
+    :copy_node(original, name) => {
+      if not @mentions(original) or @mentions(name) { return none }
+      for (s, r, o) in @triples {
+        if s == original and o == original {
+          next.triples.add((name, r, name))
+        } else if s == original {
+          next.triples.add((name, r, o))
+        } else if o == original {
+          next.triples.add((s, r, name))
+        }
+      }
+    }
     :declare_inverse(a, b) => {
       next.inverses.extend([(a, b), (b, a)])
       for triple in @triples { next.triples.extend(next.companions(triple)) }
@@ -61,6 +79,7 @@ fn Model.after(self, step: Step) -> Model? {
 fn Model.order_of_gains(self, step: Step) -> List<Triple> {
   match step {
     :assert(s, r, o) => @companions((s, r, o))
+    :copy_node(_, _) => @triples.keys().sorted()
     :declare_inverse(a, b) => @search(none, a, none).sorted() + @search(none, b, none).sorted()
     :declare_symmetric(r) => @search(none, r, none).sorted()
     :retract(_, _, _) | :declare_single_valued(_) => []
@@ -74,7 +93,10 @@ fn Model.order_of_losses(self, step: Step) -> List<Triple> {
       .flat_map(newcomer => @triples.filter(triple => @are_rivals(triple, newcomer)).keys())
       .flat_map(rival => @companions(rival))
     :retract(s, r, o) => @companions((s, r, o))
-    :declare_inverse(_, _) | :declare_symmetric(_) | :declare_single_valued(_) => []
+    :copy_node(_, _)
+      | :declare_inverse(_, _)
+      | :declare_symmetric(_)
+      | :declare_single_valued(_) => []
   }
 }
 
@@ -98,6 +120,7 @@ fn take_step(edit store: Store<Int, Int>, step: Step) -> facts.Change<Int, Int>?
   match step {
     :assert(s, r, o) => change = store.assert(s, r, o)
     :retract(s, r, o) => change.removed = store.retract(s, r, o)
+    :copy_node(a, b) => change.added = store.copy_node(a, b) catch _ { return none }
     :declare_inverse(a, b) => change.added = store.declare_inverse(a, b) catch _ { return none }
     :declare_symmetric(r) => change.added = store.declare_symmetric(r) catch _ { return none }
     :declare_single_valued(r) => store.declare_single_valued(r) catch _ { return none }
@@ -140,7 +163,7 @@ fn expect_agreement(steps: [Step]) {
     // Between them, these lookups read all of each index.
     expect as_triples(store.find()) == model.search(none, none, none)
     expect store.size() == model.triples.size
-    for n in 0..=2 {
+    for n in 0..=4 {
       expect as_triples(store.find(relation: n)) == model.search(none, n, none)
       expect as_triples(store.find(object: n)) == model.search(none, none, n)
     }
@@ -184,4 +207,18 @@ test "it agrees on a late declaration, whichever facts came before it" {
     :assert(each(0..3), each(0, 1), each(0..3)),
     :declare_inverse(each(0, 1), each(0, 1)),
   ])
+}
+
+// Random steps seldom copy a node that's under several rules at once.
+test "it agrees on a copy and the edit after it, under each kind of declaration" {
+  var steps: List<Step> = []
+  if each(true, false) { steps.push(:declare_single_valued(0)) }
+  if each(true, false) { steps.push(:declare_single_valued(1)) }
+  if each(true, false) { steps.push(:declare_inverse(0, each(0, 1))) }
+
+  steps.push(:assert(1, 0, each(1, 2)))
+  steps.push(:assert(each(1, 2), each(0, 1), each(1, 2)))
+  steps.push(:copy_node(each(1, 2), each(0, 2, 3)))
+  steps.push(:assert(0, 0, each(1, 2)))
+  expect_agreement(steps)
 }
