@@ -42,6 +42,7 @@ fn use_store<N: Key + Ordered + Copy + Owned, R: Key + Ordered + Copy + Owned>(
   store.declare_single_valued(relation)
   _ = store.assert(node, relation, node)
   _ = store.retract(node, relation, node)
+  _ = store.copy_node(node, node)
   _ = store.find(node)
   _ = store.count(node)
   _ = store.follow(node, [via(relation)])
