@@ -27,6 +27,7 @@ proof fn one_fact_settles_blank_end<N: Key + Ordered + Copy + Owned, R: Key + Or
       is_matched(triples, Clause { ..clause, link: :plain(:value(relation)) }, guess)
     }
   } by {
+    // This lemma is why a chain has a first fact and a last one.
     chain_has_ends(triples, s, relation, o)
   }
 }
