@@ -60,9 +60,9 @@ With 4,000 others marked it takes 5 ms, and with a line four times as long, 15 m
 - **A walk of a million levels panics,** as the owner has accepted. One of 100,000 works.
 
 ### What else I tried, and found right
-- 75,000 copies among random edits and declarations, against asserting each fact by hand, and chains
-  against a closure worked out separately. The nodes were odd Texts (empty, NUL, a line break, two
-  spellings of é), the extreme Ints, Decimals, Bools and records with lists.
+- 7,900 copies and 67,000 refused ones, among random edits and declarations, against asserting each
+  fact by hand. Chains, against a closure worked out separately. The nodes were odd Texts (empty, NUL,
+  a line break, two spellings of é), the extreme Ints, Decimals, Bools and records with lists.
 - 108,000 random accepted questions of up to six clauses. None panicked, and reversing the clauses
   changed no answer.
 - Copying a node with 600,000 facts (1.6 s), copies and questions beside a fact with 20 MB parts
