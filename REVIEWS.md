@@ -74,3 +74,95 @@ With 4,000 others marked it takes 5 ms, and with a line four times as long, 15 m
 - No claim says that `ask` reads only through `find` and `count`. The code does today.
 
 README.md now says both, and that no limit on a question's time or memory is proved.
+
+## 2027-01-07, at 497477e
+Three more bugs. Two stop a program that imports the package from being released, and one is in how
+long `ask` takes. I found no wrong answer and no lost fact. The code is the same as in the review
+above, so its bugs stand too.
+
+For bugs 3 and 4, make a project with `stet new DIR tool`, add the package as README.md says, and
+replace the starter's code and tests with the one file src/main.stet. The gate doesn't see either
+bug, and `stet release` in the package's own folder passes.
+
+### Bug 3: a program that calls `ask` can't be released
+Run `stet release` on README.md's example under "Questions", or on just this:
+```stet
+import local/facts { Store }
+
+fn main() { Console.print("{Store<Int, Int>.new().ask([], []).size}") }
+```
+**Right:** it builds out/main. SPEC.md asks for "a package that other programs import", and a release
+is the build that they ship. README.md lists these types as proved. Its first example does release,
+and so does a program that declares, asserts, retracts, copies, finds, counts and follows.
+
+**Seen:** nothing is built, with or without `--thorough` or `--fresh`:
+```
+deps/local.facts/plan.stet:38:23: error: unproved: This index may be out of range, and `must only
+panic explicitly` covers it. This is in package `local/facts`. Its author needs to fix it. Also at
+105:41.
+```
+It's the same for `<Text, Text>`, `<u32, u8>`, `<Bool, Bool>` and Decimal nodes. No program that I
+tried with `ask` could be released. `stet run`, `stet build` and `stet prove` all pass on README.md's
+example, so a user finds out only when it's time to ship.
+
+### Bug 4: with some allowed types, a program that calls `assert` can't be released
+```stet
+import local/facts { Store }
+
+fn main() {
+  var world = Store<(Text, Text), (Text, Text)>.new()  // A namespace and a name.
+  _ = world.assert(("item", "key"), ("verb", "opens"), ("place", "door"))
+  Console.print("{world.size()}")
+}
+```
+**Right:** it releases, and prints 1. SPEC.md says "any ordered types", and README.md names integers,
+tuples, lists and records. For types that aren't proved, README.md warns only that "a claim of your
+own" may not be proved. This program has no claim.
+
+**Seen:** `stet run` prints 1, but `stet prove`, `stet release` and `stet release --thorough` fail
+with `the claim at deps/local.facts/facts.stet:39 isn't proved`. The search reaches its limit.
+
+I tried to release such a program with 25 choices of types, and five failed:
+- `(Text, Text)`, `List<Int>`, `Char`, or a record of an Int and a Text, as both node and relation.
+- `<i128, Int>`, which fails at line 44.
+
+A user can't tell which will work. `<Char, Text>`, `<Text, Char>`, `<List<Text>, Text>` and
+`<u64, u64>` all do.
+
+### Bug 5: a question slows with the square of one node's facts
+What contains each fragile item, directly or not?
+```stet
+var world = Store<Text, Text>.new()
+for n in 0..size { _ = world.assert("warehouse", "contains", "item {n}") }
+for n in 0..size / 2 { _ = world.assert("item {n}", "is", "fragile") }
+
+answers = world.ask(["p", "x"], [
+  plain(:unknown("x"), :value("is"), :value("fragile")),
+  chain(:unknown("p"), "contains", :unknown("x")),
+])
+```
+**Right:** the warehouse with each fragile item, in about the time that a plain clause takes in the
+chain's place. README.md says that a chain is followed once from each node at the cheaper end, and
+"takes time for the facts that it reaches". From either end, that's each fact once.
+
+**Seen:** the right number of answers, in these times, in an optimized build. It only hurts beyond a
+million facts.
+
+| `size` | With the chain | With a plain clause |
+|-|-|-|
+| 250,000 | 0.9 s | 0.15 s |
+| 1,000,000 | 6 s | 0.7 s |
+| 4,000,000 | 76 s | 3.4 s |
+
+The plain question gets as slow (66 to 77 s) if you add `?p contains _`, which changes no answer.
+
+### What else I tried, and found right
+- 27,000 random edits, 670 declarations and 32,000 questions (half of them refused), in an optimized
+  build, against a separate model in Python. The stores had enough facts to fill several blocks.
+- Lookups, walks, edits and questions beside a very large first row, where the nodes are records,
+  tuples, bytes or lists of Texts. None was slowed.
+- Following and comparing trees of 100,000 levels, with Text nodes and with records.
+- 100,000 stores of one fact each, which took 71 MB in all.
+- Releasing a program that uses a Triples with `(Text, Text)` for all three parts.
+
+As the issue asked, I didn't check what README.md calls proved.
