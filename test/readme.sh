@@ -1,10 +1,9 @@
 #!/bin/sh
-# Runs the example under "Questions" in README.md, and checks that it prints what its comments say.
+# Releases the example under "Questions" in README.md, as the only code of a new project, and checks
+# that it prints what its comments say.
 set -e
-mkdir -p tmp
-sed -n '/^## Questions/,/^```$/p' README.md | sed '1,2d; $d; s|import local/facts|import facts|' > tmp/readme.stet
-expected=$(sed -n 's|.*Console.print.*  // ||p' tmp/readme.stet)
-printed=$(stet run tmp/readme.stet)
-rm tmp/readme.stet
-echo "$printed"
-test -n "$expected" && test "$printed" = "$expected"
+. test/helpers/user_project.sh
+sed -n '/^## Questions/,/^```$/p' "$package/README.md" | sed '1,2d; $d' > src/main.stet
+expected=$(sed -n 's|.*Console.print.*  // ||p' src/main.stet)
+test -n "$expected"
+expect_release_to_print "$expected"
