@@ -29,7 +29,7 @@ pub fn advance<N: Key + Ordered + Copy + Owned, R: Key + Ordered + Copy + Owned>
   wanted: [Text],
   progress: Progress<N, R>,
 ) -> Progress<N, R> {
-  proved require not progress.rows.is_empty()
+  require not progress.rows.is_empty()
 
   claim result.has_answers_of(progress, triples, wanted)
   claim result.pending.size < progress.pending.size
@@ -60,7 +60,7 @@ fn best_within<N: Key + Ordered + Copy + Owned, R: Key + Ordered + Copy + Owned>
   ways: [Way],
   allowance: Int?,
 ) -> Progress<N, R>? {
-  proved require every way in ways { 0 <= way.at < progress.pending.size }
+  require ways.all(way => 0 <= way.at < progress.pending.size)
 
   claim if result is some(next) {
     next.has_answers_of(progress, triples, wanted) and next.pending.size < progress.pending.size
@@ -94,7 +94,7 @@ fn take_way<N: Key + Ordered + Copy + Owned, R: Key + Ordered + Copy + Owned>(
   way: Way,
   edit budget: Budget,
 ) -> Progress<N, R> {
-  proved require 0 <= way.at < progress.pending.size
+  require 0 <= way.at < progress.pending.size
 
   claim if succeeds {
     result.has_answers_of(progress, triples, wanted) and result.pending.size < progress.pending.size
@@ -142,7 +142,7 @@ fn ways_forward<N: Key + Copy + Owned, R: Key + Copy + Owned>(
   row: Row<N, R>,
   pending: [Clause<N, R>],
 ) -> List<Way> {
-  claim every way in result { 0 <= way.at < pending.size }
+  claim result.all(way => 0 <= way.at < pending.size)
 
   var ways = List<Way>()
   for at, clause in pending {
