@@ -3,6 +3,14 @@
 
 import local/facts { Fact, Store, Triples, chain, denied, plain, via }
 
+data Tag { id: Int, name: Text }
+Tag is Ordered
+
+data Place { name: Text, floor: Int }
+Place is Ordered
+
+type Price = Decimal(2)
+
 fn check(is_right: Bool) {
   if not is_right { panic("a call gave the wrong result") }
 }
@@ -10,6 +18,7 @@ fn check(is_right: Bool) {
 // The two nodes are different.
 fn use_store<N: Key + Ordered + Copy + Owned, R: Key + Ordered + Copy + Owned>(a: N, b: N, r: R) {
   make_calls(a, b, r) catch _ { panic("a call was refused") }
+  use_triples(a, r, b)
 }
 
 fn make_calls<N: Key + Ordered + Copy + Owned, R: Key + Ordered + Copy + Owned>(a: N, b: N, r: R) {
@@ -57,9 +66,29 @@ fn use_printing() {
 }
 
 fn main() {
+  key = Tag { id: 1, name: "key" }
+  hall = Place { name: "hall", floor: 0 }
+  den = Place { name: "den", floor: 1 }
+
   use_store<Int, Int>(1, 2, 3)
+  use_store<Int, Text>(1, 2, "r")
+  use_store<Text, Int>("a", "b", 3)
   use_store<Text, Text>("a", "b", "r")
+  use_store<(Text, Text), (Text, Text)>(("item", "a"), ("item", "b"), ("verb", "r"))
+  use_store<List<Int>, List<Int>>([1], [1, 2], [])
+  use_store<Char, Char>('a', 'b', 'r')
+  use_store<Bool, Bool>(false, true, true)
+  use_store<Tag, Tag>(key, Tag { ..key, id: 2 }, key)
+  use_store<i128, Int>(1, 2, 3)
+  use_store<u64, u64>(1, 2, 3)
+  use_store<u8, ()>(1, 2, ())
+  use_store<Price, Text>(1.50, 2.50, "r")
+  use_store<Place, (Int, Int)>(hall, den, (1, 2))
+  use_store<Place, Bool>(hall, den, true)
+
   use_triples<Int, Text, Bool>(1, "r", true)
+  use_triples<Place, (Int, Int), List<Int>>(hall, (1, 2), [3])
+
   use_printing()
   Console.print("released")
 }
