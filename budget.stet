@@ -9,7 +9,7 @@ pub data OverBudget {}
 
 // Pays for work that's about to be done.
 pub fn Budget.spend(edit self, work: Int) fails OverBudget {
-  proved require work >= 0
+  require work >= 0
 
   claim if (old self).left is none { succeeds and @left is none }
 

@@ -664,7 +664,9 @@ fn check_one_value_each<N: Key + Copy + Owned, R: Copy + Owned>(facts: [Fact<N, 
       first_at.get(facts[i].subject) is some(j) and facts[j].object == facts[i].object
     }
 
-    first = facts[first_at.get_or_insert(fact.subject, at)]
+    position = first_at.get_or_insert(fact.subject, at)
+    prove 0 <= position < facts.size  // So this never panics. A guard can't rest on an invariant.
+    first = facts.get(position) else panic("a subject's first fact is one of the facts")
     if first.object != fact.object { fail :two_values(first, fact) }
   }
 }

@@ -60,7 +60,7 @@ pub fn Index.remove(edit self, first: A, second: B, third: C) -> Bool {
 
 // Returns the triples that start with the given parts, in ascending order.
 pub fn Index.find(self, first: A?, second: B?, third: C?) -> List<(A, B, C)> {
-  proved require has_blanks_last(first, second, third)
+  require has_blanks_last(first, second, third)
 
   claim every found in result {
     @has(found.0, found.1, found.2)
@@ -109,7 +109,7 @@ pub fn Index.find(self, first: A?, second: B?, third: C?) -> List<(A, B, C)> {
 }
 
 pub fn Index.count(self, first: A?, second: B?, third: C?) -> Int {
-  proved require has_blanks_last(first, second, third)
+  require has_blanks_last(first, second, third)
 
   claim result == @stretch(first, second, third).entries().size
   claim if first is none { result == @size() }
@@ -130,7 +130,7 @@ fn size_of<K: Key + Ordered>(rows: Iter<K, ()>) -> Int {
 
 // Returns the rows that start with the given parts, by searching for the two ends of their stretch.
 fn Index.stretch(self, first: A?, second: B?, third: C?) -> Iter<Row<A, B, C>, ()> {
-  proved require has_blanks_last(first, second, third)
+  require has_blanks_last(first, second, third)
 
   claim result.is_valid() and not result.is_reversed()
   claim if first is none { result.entries().size == @size() }
@@ -181,7 +181,7 @@ proof fn level_rows_keep_order<A: Ordered, B: Ordered, C: Ordered>(
 }
 
 // With a blank before a given part, the rows that match would be scattered.
-pub spec fn has_blanks_last<A, B, C>(first: A?, second: B?, third: C?) -> Bool {
+fn has_blanks_last<A, B, C>(first: A?, second: B?, third: C?) -> Bool {
   (second is none or first is not none) and (third is none or second is not none)
 }
 
