@@ -1,0 +1,50 @@
+// Asks what contains each fragile item, in a warehouse and then in one with eight times the items.
+// It fails if that takes more than twelve times as long.
+
+import facts { Clause, Store, Value, chain, plain }
+
+type World = Store<Text, Text>
+type Clauses = List<Clause<Text, Text>>
+
+fn warehouse(items: Size) -> World {
+  var world = World.new()
+  for n in 0..items { _ = world.assert("warehouse", "contains", "item {n}") }
+  for n in 0..items / 2 { _ = world.assert("item {n}", "is", "fragile") }
+  world
+}
+
+// Returns the best of three times, since the machine's other work can only add to one.
+fn time_to_ask(world: World, clauses: Clauses) -> Duration {
+  fragile = world.find(relation: "is")
+  expected = fragile.map(fact => [Value<Text, Text>.node("warehouse"), :node(fact.subject)].list())
+
+  var best = 1h
+  for _ in 0..3 {
+    start = Clock.monotonic()
+    answers = world.ask(["p", "x"], clauses)
+    best = min(best, Clock.monotonic() - start)
+    if answers != expected { panic("the answers are wrong") }
+  }
+
+  best
+}
+
+fn main() {
+  small = warehouse(250_000)
+  large = warehouse(2_000_000)
+
+  is_fragile = plain<Text, Text>(:unknown("x"), :value("is"), :value("fragile"))
+  by_chain: Clauses = [is_fragile, chain(:unknown("p"), "contains", :unknown("x"))]
+  with_anything: Clauses = [
+    is_fragile,
+    plain(:unknown("p"), :value("contains"), :unknown("x")),
+    plain(:unknown("p"), :value("contains"), :blank),
+  ]
+
+  for clauses in [by_chain, by_chain.reversed(), with_anything, with_anything.reversed()] {
+    short = time_to_ask(small, clauses)
+    long = time_to_ask(large, clauses)
+    Console.print("{clauses.size} clauses: {short.ms()} ms, and then {long.ms()} ms")
+    if long > short * 12 { panic("the time grew faster than the facts") }
+  }
+}
