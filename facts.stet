@@ -475,7 +475,7 @@ fn sorted_once_each<N: Key + Ordered + Copy + Owned, R: Key + Ordered + Copy + O
 fn Store.is_in_a_fact(self, node: N) -> Bool {
   claim result == @mentions(node)
 
-  @count(subject: node) > 0 or @count(object: node) > 0
+  @triples.has_match(node, none, none) or @triples.has_match(none, none, node)
 }
 
 // Returns a fact with `new_name` at each end that has `original`.

@@ -120,6 +120,18 @@ pub fn Index.count(self, first: A?, second: B?, third: C?) -> Int {
   size_of(@stretch(first, second, third))
 }
 
+// Whether any triple starts with the given parts. It looks no further than the first.
+pub fn Index.has_match(self, first: A?, second: B?, third: C?) -> Bool {
+  require has_blanks_last(first, second, third)
+
+  claim result == any a: A, b: B, c: C {
+    @has(a, b, c) and fits(first, a) and fits(second, b) and fits(third, c)
+  }
+
+  var rows = @stretch(first, second, third)
+  rows.next() is not none
+}
+
 // The map counts a block at a time. No block is empty, so that's at most a step for each row.
 fn size_of<K: Key + Ordered>(rows: Iter<K, ()>) -> Int {
   claim if rows.is_valid() { result == rows.entries().size }

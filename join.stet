@@ -66,7 +66,7 @@ fn join_plain<N: Key + Ordered + Copy + Owned, R: Key + Ordered + Copy + Owned>(
   object = row.node_for(clause.object)
   if row.settles(clause) {
     budget.spend(1)
-    has_match = triples.count(subject, relation, object) > 0
+    has_match = triples.has_match(subject, relation, object)
     return if has_match != clause.is_denied { [row] } else { [] }
   }
 

@@ -98,6 +98,18 @@ pub fn count_reads_only_matches(
   store.count(subject, relation, object)
 }
 
+// A question makes this test for each partial answer, so its work can't even depend on the matches.
+pub fn has_match_reads_one_fact(
+  triples: Triples<Int, Int, Int>,
+  subject: Int?,
+  relation: Int?,
+  object: Int?,
+) -> Bool {
+  claim cost.steps() <= search_steps
+
+  triples.has_match(subject, relation, object)
+}
+
 // Repeating a declaration only looks at the rules, so a loader can make one before every fact.
 
 // Allows for looking up a relation's rules.

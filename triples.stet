@@ -143,6 +143,21 @@ pub fn Triples.count(self, subject: S? = none, relation: R? = none, object: O? =
   }
 }
 
+// Whether `find` would return any fact. Unlike `count`, it's no slower if there are many.
+internal fn Triples.has_match(self, subject: S?, relation: R?, object: O?) -> Bool {
+  claim result == any s: S, r: R, o: O {
+    @has(s, r, o) and fits(subject, s) and fits(relation, r) and fits(object, o)
+  }
+
+  claim Index.stretch.calls.size == 1
+
+  match order_for(subject is not none, relation is not none, object is not none) {
+    :by_subject => @by_subject.has_match(subject, relation, object)
+    :by_relation => @by_relation.has_match(relation, object, subject)
+    :by_object => @by_object.has_match(object, subject, relation)
+  }
+}
+
 pub spec fn matches<S: Equal, R: Equal, O: Equal>(
   fact: Fact<S, R, O>,
   subject: S?,
