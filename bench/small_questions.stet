@@ -1,0 +1,57 @@
+// Times questions that concern few facts, though their smallest clause is a poor one to start from.
+
+import facts { Clause, Store, plain }
+
+type World = Store<Text, Text>
+type Clauses = List<Clause<Text, Text>>
+
+// Asks for x with the clauses as they're given and reversed.
+fn check(what: Str, world: World, clauses: Clauses, expected: [Text], limit: Duration) {
+  for order in [clauses, clauses.reversed()] {
+    start = Clock.monotonic()
+    answers = world.ask(["x"], order)
+    taken = Clock.monotonic() - start
+    Console.print("{what}: {taken.ms()} of {limit.ms()} ms")
+    if answers.filter_map(answer => answer[0].as_node()) != expected.sorted() {
+      panic("{what}: the answers are wrong")
+    }
+
+    if taken >= limit { panic("{what}: it took more than its limit") }
+  }
+}
+
+// Of 1,000 items, Ann wants the first few. Each attribute has 20 values, of which 8 are allowed.
+fn shop(wanted: Size, attributes: Size, value_of: fn(Size, Size) -> Int) -> World {
+  var world = World.new()
+  for n in 0..wanted { _ = world.assert("Ann", "wants", "item {n}") }
+  for a in 0..attributes {
+    for n in 0..1000 {
+      _ = world.assert("item {n}", "has {a}", "value {a}.{value_of(n, a)}")
+    }
+
+    for v in 0..8 { _ = world.assert("value {a}.{v}", "is", "allowed {a}") }
+  }
+
+  world
+}
+
+fn wanted_and_allowed(attributes: Size) -> Clauses {
+  var clauses: Clauses = [plain(:value("Ann"), :value("wants"), :unknown("x"))]
+  for a in 0..attributes {
+    clauses.push(plain(:unknown("x"), :value("has {a}"), :unknown("v{a}")))
+    clauses.push(plain(:unknown("v{a}"), :value("is"), :value("allowed {a}")))
+  }
+
+  clauses
+}
+
+fn check_shops() {
+  small = shop(20, 6, (n, a) => (n + a) % 20)
+  check("6 attributes", small, wanted_and_allowed(6), ["item 0", "item 1", "item 2"], 100ms)
+
+  large = shop(200, 12, (n, _) => n % 20)
+  allowed = List.filled_by(80, i => "item {i / 8 * 20 + i % 8}")
+  check("12 attributes", large, wanted_and_allowed(12), allowed, 1s)
+}
+
+fn main() { check_shops() }
