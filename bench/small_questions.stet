@@ -1,6 +1,6 @@
 // Times questions that concern few facts, though their smallest clause is a poor one to start from.
 
-import facts { Clause, Store, plain }
+import facts { Clause, Store, chain, plain }
 
 type World = Store<Text, Text>
 type Clauses = List<Clause<Text, Text>>
@@ -54,4 +54,24 @@ fn check_shops() {
   check("12 attributes", large, wanted_and_allowed(12), allowed, 1s)
 }
 
-fn main() { check_shops() }
+fn marked_line(marked: Text) -> World {
+  var world = World.new()
+  for n in 0..5000 { _ = world.assert("{n}", "next", "{n + 1}") }
+  for n in 0..15_000 { _ = world.assert("other {n}", "is", "marked") }
+  _ = world.assert(marked, "is", "marked")
+  world
+}
+
+fn check_lines() {
+  is_marked = plain<Text, Text>(:unknown("y"), :value("is"), :value("marked"))
+  after: Clauses = [is_marked, chain(:unknown("y"), "next", :unknown("x"))]
+  check("all after a mark", marked_line("4997"), after, ["4998", "4999", "5000"], 1s)
+
+  before: Clauses = [is_marked, chain(:unknown("x"), "next", :unknown("y"))]
+  check("all before a mark", marked_line("3"), before, ["0", "1", "2"], 1s)
+}
+
+fn main() {
+  check_lines()
+  check_shops()
+}
