@@ -138,7 +138,7 @@ internal fn Clause.ends<N: Copy + Owned, R>(self, direction: Direction) -> (Part
   }
 }
 
-fn Clause.names(self) -> List<Text> {
+internal fn Clause.names(self) -> List<Text> {
   claim every name: Text { result.has(name) == @mentions(name) }
 
   var names = List<Text>()

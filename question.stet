@@ -32,20 +32,22 @@ pub fn ask<N: Key + Ordered + Copy + Owned, R: Key + Ordered + Copy + Owned>(
 
   check_question(wanted, clauses)
 
-  var progress = Progress<N, R> { rows: [Row.new()], pending: all_simplified(clauses) }
+  question = Progress<N, R> { rows: [Row.new()], pending: all_simplified(clauses) }
+  var progress = question
+  var tried = 8  // With so few rows, there's nothing to gain by starting over.
   prove every guess: Guess<N, R> { any_allows(progress.rows, guess) } by {
     prove progress.rows[0].allows(guess)
   }
 
-  while not progress.pending.is_empty() and not progress.rows.is_empty() {
+  while not progress.is_finished() {
     invariant every answer: List<Value<N, R>> {
       can_give(triples, wanted, progress.rows, progress.pending, answer)
         == is_answer(triples, wanted, clauses, answer)
     }
 
-    decreases progress.pending.size
+    decreases if progress.is_finished() { 0 } else { progress.pending.size }
 
-    progress = advance(triples, wanted, progress)
+    progress = advance(triples, wanted, question, progress, edit tried)
   }
 
   answers = progress.rows.map(row => answer_of(row, wanted))

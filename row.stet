@@ -5,7 +5,7 @@ import ./meaning { Guess }
 import ./triples { Fact }
 import ./value { Value }
 
-// It's a list because a Map can't be a key, and rows go in Sets.
+// It's a list because a Map can't be a key, and rows go in Sets. The newest value is last.
 pub type Row<N: Key + Copy + Owned, R: Key + Copy + Owned> { pairs: List<(Text, Value<N, R>)> }
 Row is Equal
 
@@ -39,6 +39,13 @@ pub fn Row.settles(self, clause: Clause<N, R>) -> Bool {
   (clause.subject is :blank or @node_for(clause.subject) is not none)
     and (clause.relation() is :blank or @relation_for(clause.relation()) is not none)
     and (clause.object is :blank or @node_for(clause.object) is not none)
+}
+
+// Returns how many of the row's values are newer than any that the clause uses, or none if it uses
+// none of them.
+pub fn Row.age_of_newest(self, clause: Clause<N, R>) -> Int? {
+  names = clause.names()
+  @pairs.size - 1 - try @pairs.find_last_where(pair => names.has(pair.0))
 }
 
 // Returns the row with the values that a matching fact gives the clause's unknowns, or none if that

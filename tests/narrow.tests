@@ -7,8 +7,8 @@ import sim
 
 import facts { Clause, Store, chain, plain }
 
-// Allows for the clauses that `ask` tries, and backs out of.
-const bytes_per_fact = 30_000
+// At each turn `ask` may try every clause, and back out. Most questions need a twentieth of this.
+const bytes_per_fact_and_clause = 20_000
 
 // A question that's being drawn, its store, and how many facts the best order of clauses reaches.
 data Draft {
@@ -50,7 +50,7 @@ fn Draft.expect_cheap_answers(edit self, expected: [Int]) {
   })
 
   expect answers == expected
-  expect bytes < @reached * bytes_per_fact
+  expect bytes < @reached * @clauses.size * bytes_per_fact_and_clause
 }
 
 fn numbers(from: Int, size: Size) -> List<Int> { List.filled_by(size, n => from + n) }
