@@ -57,11 +57,11 @@ fn numbers(from: Int, size: Size) -> List<Int> { List.filled_by(size, n => from 
 
 const items = 100
 
-// Adds some steps from x, each of which leads every node to a few others, and then a short list of
-// where they may end. Returns those of the wanted items that can end there.
-fn Draft.add_attribute(edit self, attribute: Int, wanted: [Int]) -> List<Int> {
+// Adds some steps from an unknown, each of which leads every node to a few others, and then a short
+// list of where they may end. Returns those of the wanted items that can end there.
+fn Draft.add_attribute(edit self, root: Text, attribute: Int, wanted: [Int]) -> List<Int> {
   steps = 1 + @rng.below(2)
-  var name: Text = "x", nodes = numbers(0, items), places = wanted.map(item => Set.of([item]))
+  var name = root, nodes = numbers(0, items), places = wanted.map(item => Set.of([item]))
   for step in 1..=steps {
     targets = numbers(1000 * step, if step == steps { 6 } else { items })
     spread = [1, 2, 2, 3, 10][@rng.below(5)]
@@ -71,10 +71,10 @@ fn Draft.add_attribute(edit self, attribute: Int, wanted: [Int]) -> List<Int> {
     }
 
     links = nodes.flat_map(node => leads_to[node].map(target => (node, target)))
-    @lead(name, "{attribute}.{step}", links, @rng.below(4) == 0)
+    @lead(name, "{root}.{attribute}.{step}", links, @rng.below(4) == 0)
     @reached += places.sum(own => own.size * spread)
     places = places.map(own => Set.of(own.keys().flat_map(node => leads_to[node])))
-    name = "{attribute}.{step}"
+    name = "{root}.{attribute}.{step}"
     nodes = targets
   }
 
@@ -83,18 +83,43 @@ fn Draft.add_attribute(edit self, attribute: Int, wanted: [Int]) -> List<Int> {
   wanted.filter(item => allowed.any(node => places[item].has(node)))
 }
 
-test "a few items with many attributes cost no more than their own facts" (seed: u32) {
-  var draft = Draft { rng: random.new(seed) }
-  wanted = numbers(0, 8 + draft.rng.below(8))
-  draft.allow("x", wanted)
+// Narrows an unknown to a few items, and gives them attributes. Returns those that meet them all.
+fn Draft.add_items(edit self, root: Text, attributes: Int) -> List<Int> {
+  wanted = numbers(0, 8 + @rng.below(8))
+  @allow(root, wanted)
+  @reached += wanted.size
 
-  var expected = copy wanted
-  for attribute in 0..4 + draft.rng.below(11) {
-    suitable = draft.add_attribute(attribute, wanted)
-    expected.retain(item => suitable.has(item))
+  var left = copy wanted
+  for attribute in 0..attributes {
+    suitable = @add_attribute(root, attribute, wanted)
+    left.retain(item => suitable.has(item))
   }
 
+  left
+}
+
+test "a few items with many attributes cost no more than their own facts" (seed: u32) {
+  var draft = Draft { rng: random.new(seed) }
+  expected = draft.add_items("x", 4 + draft.rng.below(11))
   draft.expect_cheap_answers(expected)
+}
+
+test "two such lots of items that share no unknown are cheap too" (seed: u32) {
+  var draft = Draft { rng: random.new(seed) }
+  expected = draft.add_items("x", 8)
+  others = draft.add_items("y", 8)
+  draft.expect_cheap_answers(if others.is_empty() { [] } else { expected })
+}
+
+// Each item has 1,000 links in and 1,000 out, so the link is only cheap if it's taken last.
+test "two narrow clauses are paired, if what joins them is broad from both ends" {
+  var draft = Draft { rng: random.new(1) }
+  _ = draft.add_items("x", 0)
+  _ = draft.add_items("y", 0)
+
+  busy = numbers(0, 16).flat_map(n => numbers(100, 1000).flat_map(m => [(n, m), (m, n)].list()))
+  draft.lead("x", "y", busy + [(2, 3)], false)
+  draft.expect_cheap_answers([2])
 }
 
 test "a chain is followed from its cheaper end, even if that has more nodes" (seed: u32) {
