@@ -66,14 +66,20 @@ fn use_printing() {
 }
 
 fn main() {
-  key = Tag { id: 1, name: "key" }
   hall = Place { name: "hall", floor: 0 }
   den = Place { name: "den", floor: 1 }
-
   use_store<Int, Int>(1, 2, 3)
   use_store<Int, Text>(1, 2, "r")
   use_store<Text, Int>("a", "b", 3)
   use_store<Text, Text>("a", "b", "r")
+  use_store<Place, (Int, Int)>(hall, den, (1, 2))
+  use_store<Place, Bool>(hall, den, true)
+  use_store<u8, ()>(1, 2, ())
+  use_triples<Int, Text, Bool>(1, "r", true)
+  use_triples<Place, (Int, Int), List<Int>>(hall, (1, 2), [3])
+
+  // The package isn't proved for these, so slow/release_with_claim.sh leaves them out.
+  key = Tag { id: 1, name: "key" }
   use_store<(Text, Text), (Text, Text)>(("item", "a"), ("item", "b"), ("verb", "r"))
   use_store<List<Int>, List<Int>>([1], [1, 2], [])
   use_store<Char, Char>('a', 'b', 'r')
@@ -81,13 +87,7 @@ fn main() {
   use_store<Tag, Tag>(key, Tag { ..key, id: 2 }, key)
   use_store<i128, Int>(1, 2, 3)
   use_store<u64, u64>(1, 2, 3)
-  use_store<u8, ()>(1, 2, ())
   use_store<Price, Text>(1.50, 2.50, "r")
-  use_store<Place, (Int, Int)>(hall, den, (1, 2))
-  use_store<Place, Bool>(hall, den, true)
-
-  use_triples<Int, Text, Bool>(1, "r", true)
-  use_triples<Place, (Int, Int), List<Int>>(hall, (1, 2), [3])
 
   use_printing()
   Console.print("released")
