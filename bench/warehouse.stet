@@ -1,5 +1,5 @@
 // Asks what contains each fragile item, in a warehouse and then in one with eight times the items.
-// It fails if that takes more than twelve times as long.
+// It fails if that takes more than twelve times as long. Given `small`, it only checks the first.
 
 import facts { Clause, Store, Value, chain, plain }
 
@@ -31,7 +31,7 @@ fn time_to_ask(world: World, clauses: Clauses) -> Duration {
 
 fn main() {
   small = warehouse(250_000)
-  large = warehouse(2_000_000)
+  large: World? = if Env.args().is_empty() { warehouse(2_000_000) } else { none }
 
   is_fragile = plain<Text, Text>(:unknown("x"), :value("is"), :value("fragile"))
   by_chain: Clauses = [is_fragile, chain(:unknown("p"), "contains", :unknown("x"))]
@@ -43,8 +43,10 @@ fn main() {
 
   for clauses in [by_chain, by_chain.reversed(), with_anything, with_anything.reversed()] {
     short = time_to_ask(small, clauses)
-    long = time_to_ask(large, clauses)
-    Console.print("{clauses.size} clauses: {short.ms()} ms, and then {long.ms()} ms")
+    Console.print("{clauses.size} clauses: {short.ms()} ms")
+
+    long = time_to_ask(large else continue, clauses)
+    Console.print("  with eight times the items: {long.ms()} ms")
     if long > short * 12 { panic("the time grew faster than the facts") }
   }
 }

@@ -10,21 +10,21 @@ const visitors = 5000
 
 const p: Part<Int> = :unknown("p")
 
-// Returns the best of five times, since the machine's other work can only add to one.
 fn time_of<E>(work: fn() fails E) -> Duration fails E {
-  var best = 1h
-  for _ in 0..5 {
-    start = Clock.monotonic()
-    work()
-    best = min(best, Clock.monotonic() - start)
-  }
-
-  best
+  start = Clock.monotonic()
+  work()
+  Clock.monotonic() - start
 }
 
+// Takes the best of ten times for each, in turn, since the machine's other work can only add to
+// one.
 fn check_alike<E>(what: Str, work: fn(Int) fails E) fails E {
-  short = time_of(() => work(quiet))
-  long = time_of(() => work(busy))
+  var short = 1h, long = 1h
+  for _ in 0..10 {
+    short = min(short, time_of(() => work(quiet)))
+    long = min(long, time_of(() => work(busy)))
+  }
+
   Console.print("{what}: {short.micros()} µs for the quiet node, {long.micros()} for the busy one")
   if long > short * 3 {
     panic("{what}: the time depends on facts that aren't needed")
