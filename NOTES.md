@@ -1,13 +1,9 @@
 # Notes
 
 ## Open questions about the spec
-**Should a copy be refused if it would give another node a second value?** If "is in" is
-single-valued and the goblin is in the cave, copying the cave to a grotto would put the goblin in
-both. The ticket on copying doesn't list that among its refusals, but it would break rule 4. Moving
-the goblin, or leaving that fact out, would break rule 11. So for now the copy is refused, with a
-third reason. That happens just when some other node has the original as its value for a
-single-valued relation. So a room with something in it can't be copied, nor can either half of a
-one-to-one pair.
+**How far does rule 14 go?** A few matches for each of many unknowns can multiply in every order of
+the clauses, as in colouring a map, so no order makes every such question quick. For now the rule
+holds apart from the kinds that README.md lists as costly.
 
 The owner has settled these:
 - **A Store's subjects and objects have one type.** An inverse swaps them, and a walk makes each
@@ -24,6 +20,9 @@ The owner has settled these:
   which panics.
 - **Printing escapes nothing,** so a node with a line break in it looks like two lines of a tree.
 - **An unoptimized build may copy a lookup's filler,** which is the first row of its index.
+- **A copy that would give another node a second value is refused,** even that of a goblin who holds
+  a club, if "is held by" is single-valued.
+- **A chain from an unknown to itself that nothing narrows** may be as costly as README.md says.
 
 ## Rules that must always hold
 1. A lookup gives me every fact that matches, once, and no other, whichever parts I leave blank.
@@ -39,6 +38,10 @@ The owner has settled these:
 10. Each lookup that a question makes reads one contiguous stretch of one index.
 11. A copy has the same facts as the original, and the original keeps all of its own.
 12. A copy that's refused changes nothing.
+13. A program that imports the package, with types that README.md lists, can be released whichever
+    calls it makes.
+14. If one clause matches few facts, and each of the others then matches few for each answer so far,
+    the question is quick and takes little memory, however its clauses are ordered.
 
 ## Other rules
 - Asserting a fact that's there, retracting one that isn't, or repeating a declaration changes

@@ -2,6 +2,8 @@
 
 pub module
 
+// An importer's release mustn't need any claim, since it would prove that again for its own types.
+// So no guard rests on one, and no pub function in any module has a `proved require`.
 must only panic explicitly
 
 import ./clause { is_acceptable }
