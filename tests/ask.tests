@@ -69,6 +69,15 @@ test "an unknown has one value within a clause, and two unknowns may share one" 
   expect asked(world, ["x", "y"], ["?x opens chest", "?y opens chest"]) == "[[pick, pick]]"
 }
 
+test "an unknown can be named by an underscore, by nothing, or like a value" {
+  var world = World.new()
+  _ = world.assert("key", "opens", "door")
+  _ = world.assert("pick", "opens", "chest")
+
+  expect asked(world, ["", "_"], ["?_ opens ?"]) == "[[chest, pick], [door, key]]"
+  expect asked(world, ["key"], ["key opens ?key"]) == "[[door]]"
+}
+
 test "a denied clause holds if nothing fills its blanks" {
   expect asked(house(), ["t"], ["?t is in den", "not ?t opens _"]) == "[[chest], [lamp]]"
   expect asked(house(), ["t"], ["?t is in den", "not not ?t opens _"]) == "[[pick]]"
@@ -93,6 +102,16 @@ test "a chain follows the facts as they are now, and their inverses" {
   _ = world.assert("box", "is in", "yard")
   expect asked(world, ["r"], ["key is in+ ?r", "?r is a room"]) == "[[yard]]"
   expect asked(world, ["t"], ["den contains+ ?t"]) == "[[chest], [lamp], [pick]]"
+}
+
+test "a chain follows the facts that a late declaration adds" {
+  var world = World.new()
+  _ = world.assert("key", "is in", "box")
+  _ = world.assert("box", "is in", "den")
+
+  expect asked(world, ["x"], ["den contains+ ?x"]) == "[]"
+  expect "{world.declare_inverse("is in", "contains")}" == "[box contains key, den contains box]"
+  expect asked(world, ["x"], ["den contains+ ?x"]) == "[[box], [key]]"
 }
 
 test "a node reaches itself only by a loop" {

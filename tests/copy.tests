@@ -107,6 +107,32 @@ test "a copy is refused if it would give another node a second value" {
   expect said(world.copy_node("cave", "grotto")) == ["grotto adjoins hall", "hall adjoins grotto"]
 }
 
+test "a node can't be copied while it's a single value through an inverse" {
+  var world = World.new()
+  _ = world.declare_inverse("holds", "is held by")
+  world.declare_single_valued("is held by")
+  _ = world.assert("goblin", "holds", "club")
+  _ = world.assert("goblin", "eats", "rat")
+
+  expect "{refusal(edit world, "goblin", "orc")}"
+    == `"club" would have two values for "is held by": "goblin" and "orc"`
+  expect world.size() == 3
+
+  _ = world.retract("goblin", "holds", "club")
+  expect said(world.copy_node("goblin", "orc")) == ["orc eats rat"]
+}
+
+test "a second value that a copy gave stands in the way of a later declaration" {
+  var world = World.new()
+  _ = world.assert("goblin", "is in", "cave")
+  expect said(world.copy_node("cave", "grotto")) == ["goblin is in grotto"]
+
+  var message = "accepted"
+  world.declare_single_valued("is in") catch conflict { message = "{conflict}" }
+  expect message == `"goblin" would have two values for "is in": "cave" and "grotto"`
+  expect world.size() == 2 and not world.is_single_valued("is in")
+}
+
 test "neither half of a one-to-one pair can be copied" {
   var world = World.new()
   _ = world.declare_symmetric("with")

@@ -37,6 +37,12 @@ test "a cycle is followed only as far as the steps go" {
   expect "{found}" == "hall\n  adjoins den\n    adjoins hall\n      adjoins den"
 }
 
+test "a line break in a node is printed as it is" {
+  var world = Store<Text, Text>.new()
+  _ = world.assert("sign", "says", "keep\nout")
+  expect "{world.follow("sign", [via("says")])}" == "sign\n  says keep\nout"
+}
+
 type Small = Int where 0 <= it <= 2
 
 // Tries every node in place of a lookup.
