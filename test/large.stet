@@ -2,6 +2,8 @@
 
 import facts { Step, Store, via }
 
+import ./helpers/timing { check, check_quick, check_quick_lookups, limit_for, timed }
+
 const items = 400_000
 const rooms = 1000
 
@@ -10,63 +12,16 @@ fn item(n: Int) -> Text { "item {n * 7919 % items}" }
 
 fn room(n: Int) -> Text { "room {n % rooms}" }
 
-fn check(what: Str, found: Int, expected: Int) {
-  if found != expected { panic("{what}: found {found}, expected {expected}") }
-}
-
-fn timed<E>(what: Str, work: fn() fails E) fails E {
-  start = Clock.monotonic()
-  work()
-  Console.print("{what}: {(Clock.monotonic() - start).ms()} ms")
-}
-
-// Repeats a call that concerns few facts. It takes a small part of the limit if it reads just
-// those, and many times the limit if it reads a whole index.
-fn check_quick(what: Str, expected: Int, limit: Duration, look_up: fn() -> Int) {
-  start = Clock.monotonic()
-  for _ in 0..10_000 {
-    check(what, look_up(), expected)
-    if Clock.monotonic() - start > limit {
-      Log.line("{what} took more than {limit}")
-      panic("a call reads more than it returns")
-    }
-  }
-}
-
-// Tries `find` and `count` with each choice of parts, and then a walk and edits, on a fact that has
-// no part in common with any other. The limit comes from the time to find everything, so that it
-// suits any machine.
+// Tries lookups, a walk and edits that concern one fact. Each would take many times the limit if it
+// read a whole index.
 fn check_small_calls(edit world: Store<Text, Text>) {
   _ = world.assert("lever", "lifts", "gate")
-  start = Clock.monotonic()
-  check("everything", world.find().size, world.size())
-  limit = (Clock.monotonic() - start) * 20
-
-  subjects: List<Text?> = [none, "lever"]
-  relations: List<Text?> = [none, "lifts"]
-  objects: List<Text?> = [none, "gate"]
-  for s in subjects {
-    for r in relations {
-      for o in objects {
-        pattern = "({s else "_"}, {r else "_"}, {o else "_"})"
-        if s is none and r is none and o is none {
-          // Counting doesn't visit the facts, so it's quick even if they all match.
-          check_quick("count{pattern}", world.size(), limit, () => world.count())
-        } else {
-          check_quick("find{pattern}", 1, limit, () => world.find(s, r, o).size)
-          check_quick("count{pattern}", 1, limit, () => world.count(s, r, o))
-        }
-      }
-    }
-  }
-
+  limit = limit_for(world, times: 1) * 20
+  check_quick_lookups(world, limit)
   check_quick("has", 1, limit, () => Int(world.has("lever", "lifts", "gate")))
-  check_quick(
-    "follow",
-    1,
-    limit,
-    () => world.follow("lever", [via("lifts")]).branches[0].found.size,
-  )
+
+  // Counting doesn't visit the facts, so it's quick even if they all match.
+  check_quick("count(_, _, _)", world.size(), limit, () => world.count())
   _ = world.retract("lever", "lifts", "gate")
 
   // This relation has an inverse, is single-valued, and has 400,000 other facts.

@@ -2,6 +2,8 @@
 
 import facts { Clause, Part, Store, chain, denied, plain }
 
+import ./helpers/timing { time_of }
+
 type World = Store<Int, Text>
 
 const busy = 0
@@ -9,12 +11,6 @@ const quiet = -1
 const visitors = 5000
 
 const p: Part<Int> = :unknown("p")
-
-fn time_of<E>(work: fn() fails E) -> Duration fails E {
-  start = Clock.monotonic()
-  work()
-  Clock.monotonic() - start
-}
 
 // Takes the best of ten times for each, in turn, since the machine's other work can only add to
 // one.

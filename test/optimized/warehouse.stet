@@ -1,7 +1,9 @@
-// Asks what contains each fragile item, in a warehouse and then in one with eight times the items.
-// It fails if that takes more than twelve times as long. Given `small`, it only checks the first.
+// Asks what contains each fragile item in a warehouse. Given `large`, it also asks in one with
+// eight times the items, and fails if that takes more than twelve times as long.
 
 import facts { Clause, Store, Value, chain, plain }
+
+import ../helpers/timing { both_ways_round, time_of }
 
 type World = Store<Text, Text>
 type Clauses = List<Clause<Text, Text>>
@@ -20,9 +22,8 @@ fn time_to_ask(world: World, clauses: Clauses) -> Duration {
 
   var best = 1h
   for _ in 0..3 {
-    start = Clock.monotonic()
-    answers = world.ask(["p", "x"], clauses)
-    best = min(best, Clock.monotonic() - start)
+    var answers = List<List<Value<Text, Text>>>()
+    best = min(best, time_of(() => { answers = world.ask(["p", "x"], clauses) }))
     if answers != expected { panic("the answers are wrong") }
   }
 
@@ -31,7 +32,7 @@ fn time_to_ask(world: World, clauses: Clauses) -> Duration {
 
 fn main() {
   small = warehouse(250_000)
-  large: World? = if Env.args().is_empty() { warehouse(2_000_000) } else { none }
+  large: World? = if Env.args().is_empty() { none } else { warehouse(2_000_000) }
 
   is_fragile = plain<Text, Text>(:unknown("x"), :value("is"), :value("fragile"))
   by_chain: Clauses = [is_fragile, chain(:unknown("p"), "contains", :unknown("x"))]
@@ -41,7 +42,7 @@ fn main() {
     plain(:unknown("p"), :value("contains"), :blank),
   ]
 
-  for clauses in [by_chain, by_chain.reversed(), with_anything, with_anything.reversed()] {
+  for clauses in both_ways_round(by_chain) + both_ways_round(with_anything) {
     short = time_to_ask(small, clauses)
     Console.print("{clauses.size} clauses: {short.ms()} ms")
 

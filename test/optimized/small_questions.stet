@@ -2,23 +2,10 @@
 
 import facts { Clause, Store, chain, plain }
 
+import ../helpers/timing { check_answers }
+
 type World = Store<Text, Text>
 type Clauses = List<Clause<Text, Text>>
-
-// Asks for x with the clauses as they're given and reversed.
-fn check(what: Str, world: World, clauses: Clauses, expected: [Text], limit: Duration) {
-  for order in [clauses, clauses.reversed()] {
-    start = Clock.monotonic()
-    answers = world.ask(["x"], order)
-    taken = Clock.monotonic() - start
-    Console.print("{what}: {taken.ms()} of {limit.ms()} ms")
-    if answers.filter_map(answer => answer[0].as_node()) != expected.sorted() {
-      panic("{what}: the answers are wrong")
-    }
-
-    if taken >= limit { panic("{what}: it took more than its limit") }
-  }
-}
 
 // Of 1,000 items, Ann wants the first few. Each attribute has 20 values, of which 8 are allowed.
 fn shop(wanted: Size, attributes: Size, value_of: fn(Size, Size) -> Int) -> World {
@@ -47,11 +34,11 @@ fn wanted_and_allowed(attributes: Size) -> Clauses {
 
 fn check_shops() {
   small = shop(20, 6, (n, a) => (n + a) % 20)
-  check("6 attributes", small, wanted_and_allowed(6), ["item 0", "item 1", "item 2"], 100ms)
+  check_answers("6 attributes", small, wanted_and_allowed(6), ["item 0", "item 1", "item 2"], 100ms)
 
   large = shop(200, 12, (n, _) => n % 20)
-  allowed = List.filled_by(80, i => "item {i / 8 * 20 + i % 8}")
-  check("12 attributes", large, wanted_and_allowed(12), allowed, 1s)
+  allowed = List.filled_by(80, i => "item {i / 8 * 20 + i % 8}").sorted()
+  check_answers("12 attributes", large, wanted_and_allowed(12), allowed, 1s)
 }
 
 fn marked_line(marked: Text) -> World {
@@ -65,10 +52,10 @@ fn marked_line(marked: Text) -> World {
 fn check_lines() {
   is_marked = plain<Text, Text>(:unknown("y"), :value("is"), :value("marked"))
   after: Clauses = [is_marked, chain(:unknown("y"), "next", :unknown("x"))]
-  check("all after a mark", marked_line("4997"), after, ["4998", "4999", "5000"], 1s)
+  check_answers("all after a mark", marked_line("4997"), after, ["4998", "4999", "5000"], 1s)
 
   before: Clauses = [is_marked, chain(:unknown("x"), "next", :unknown("y"))]
-  check("all before a mark", marked_line("3"), before, ["0", "1", "2"], 1s)
+  check_answers("all before a mark", marked_line("3"), before, ["0", "1", "2"], 1s)
 }
 
 fn main() {
