@@ -1,6 +1,6 @@
 // Times questions that concern few facts, though their smallest clause is a poor one to start from.
 
-import facts { Clause, Store, chain, plain }
+import facts { Clause, Store, chain, denied, plain }
 
 import ../helpers/timing { check_answers }
 
@@ -33,8 +33,14 @@ fn wanted_and_allowed(attributes: Size) -> Clauses {
 }
 
 fn check_shops() {
-  small = shop(20, 6, (n, a) => (n + a) % 20)
+  var small = shop(20, 6, (n, a) => (n + a) % 20)
   check_answers("6 attributes", small, wanted_and_allowed(6), ["item 0", "item 1", "item 2"], 100ms)
+
+  _ = small.assert("item 1", "is", "sold")
+  is_sold = plain<Text, Text>(:unknown("x"), :value("is"), :value("sold"))
+  unsold = wanted_and_allowed(6) + [denied(is_sold)]
+  found: List<Text> = ["item 0", "value 5.5", "item 2", "value 5.7"]
+  check_answers("6 attributes, unsold", small, unsold, found, 100ms, wanted: ["x", "v5"])
 
   large = shop(200, 12, (n, _) => n % 20)
   allowed = List.filled_by(80, i => "item {i / 8 * 20 + i % 8}").sorted()
