@@ -2,8 +2,7 @@
 # Releases a program that imports the package and makes every call.
 set -e
 . test/helpers/user_project.sh
-cp "$package/test/helpers/every_call.txt" src/main.stet
-expect_release_to_print "released"
+expect_every_call_to_release no_claim
 
 # A claim is proved for one choice of types at a time, and the search may not succeed for a user's.
 # So a release mustn't need any of the package's claims. It would if a pub function in any module

@@ -14,3 +14,10 @@ expect_release_to_print() {
   echo "$printed"
   test "$printed" = "$1"
 }
+
+# Releases the program in test/helpers/user/ that has this name.
+expect_every_call_to_release() {
+  cp "$package/test/helpers/user/every_call.txt" src/every_call.stet
+  cp "$package/test/helpers/user/$1.txt" src/main.stet
+  expect_release_to_print "released"
+}

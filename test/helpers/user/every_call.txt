@@ -1,22 +1,17 @@
-// A user's program that makes every call, with each choice of types that README.md lists.
-// test/release.sh copies it to a new project. Only there can it import local/facts.
+// A module of a user's program, which makes every call. The files in this folder are Stet, but only
+// in a new project can they import local/facts.
 
 import local/facts { Fact, Store, Triples, chain, denied, plain, via }
 
-data Tag { id: Int, name: Text }
-Tag is Ordered
-
 data Place { name: Text, floor: Int }
 Place is Ordered
-
-type Price = Decimal(2)
 
 fn check(is_right: Bool) {
   if not is_right { panic("a call gave the wrong result") }
 }
 
-// The two nodes are different.
-fn use_store<N: Key + Ordered + Copy + Owned, R: Key + Ordered + Copy + Owned>(a: N, b: N, r: R) {
+// The two nodes are different. This asks no more of its types than a user's own generic code does.
+pub fn use_store<N: Key + Ordered + Copy + Owned, R: Key + Ordered + Copy + Owned>(a: N, b: N, r: R) {
   make_calls(a, b, r) catch _ { panic("a call was refused") }
   use_triples(a, r, b)
 }
@@ -54,7 +49,7 @@ fn use_triples<S: Key + Ordered + Copy + Owned, R: Key + Ordered + Copy + Owned,
 }
 
 // Each of these prints through the package's own code.
-fn use_printing() {
+pub fn use_printing() {
   var store = Store<Text, Text>.new()
   check("{store.assert("a", "r", "b").added}" == "[a r b]")
   check("{store.follow("a", [via("r")])}" == "a\n  r b")
@@ -65,7 +60,8 @@ fn use_printing() {
   _ = store.declare_inverse("r", "s") catch e { check("{e}".contains("is already")) }
 }
 
-fn main() {
+// These are the first row of README.md's table of releases.
+pub fn use_proved_types() {
   hall = Place { name: "hall", floor: 0 }
   den = Place { name: "den", floor: 1 }
   use_store<Int, Int>(1, 2, 3)
@@ -77,18 +73,4 @@ fn main() {
   use_store<u8, ()>(1, 2, ())
   use_triples<Int, Text, Bool>(1, "r", true)
   use_triples<Place, (Int, Int), List<Int>>(hall, (1, 2), [3])
-
-  // The package isn't proved for these, so slow/release_with_claim.sh leaves them out.
-  key = Tag { id: 1, name: "key" }
-  use_store<(Text, Text), (Text, Text)>(("item", "a"), ("item", "b"), ("verb", "r"))
-  use_store<List<Int>, List<Int>>([1], [1, 2], [])
-  use_store<Char, Char>('a', 'b', 'r')
-  use_store<Bool, Bool>(false, true, true)
-  use_store<Tag, Tag>(key, Tag { ..key, id: 2 }, key)
-  use_store<i128, Int>(1, 2, 3)
-  use_store<u64, u64>(1, 2, 3)
-  use_store<Price, Text>(1.50, 2.50, "r")
-
-  use_printing()
-  Console.print("released")
 }
