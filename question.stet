@@ -8,7 +8,8 @@ import ./meaning {
   comes_before, is_less, Guess, all_hold, fits_node, holds, is_answer, is_in_answer_order,
   is_matched, reads_as,
 }
-import ./plan { Progress, advance, can_give }
+import ./plan { finish }
+import ./progress { Progress, can_give }
 import ./reach { chain_has_ends, fact_is_chain, leads }
 import ./row { Row, any_allows }
 import ./triples { Triples }
@@ -32,29 +33,22 @@ pub fn ask<N: Key + Ordered + Copy + Owned, R: Key + Ordered + Copy + Owned>(
 
   check_question(wanted, clauses)
 
-  question = Progress<N, R> { rows: [Row.new()], pending: all_simplified(clauses) }
-  var progress = question
-  var tried = 8  // With so few rows, there's nothing to gain by starting over.
-  prove every guess: Guess<N, R> { any_allows(progress.rows, guess) } by {
-    prove progress.rows[0].allows(guess)
+  start = Progress<N, R> { rows: [Row.new()], pending: all_simplified(clauses) }
+  prove every guess: Guess<N, R> { any_allows(start.rows, guess) } by {
+    prove start.rows[0].allows(guess)
   }
 
-  while not progress.is_finished() {
-    invariant every answer: List<Value<N, R>> {
-      can_give(triples, wanted, progress.rows, progress.pending, answer)
-        == is_answer(triples, wanted, clauses, answer)
-    }
-
-    decreases if progress.is_finished() { 0 } else { progress.pending.size }
-
-    progress = advance(triples, wanted, question, progress, edit tried)
-  }
-
-  answers = progress.rows.map(row => answer_of(row, wanted))
   prove every answer: List<Value<N, R>> {
-    answers.has(answer) == can_give(triples, wanted, progress.rows, progress.pending, answer)
+    can_give(triples, wanted, start.rows, start.pending, answer)
+      == is_answer(triples, wanted, clauses, answer)
+  }
+
+  last = finish(triples, wanted, start)
+  answers = last.rows.map(row => answer_of(row, wanted))
+  prove every answer: List<Value<N, R>> {
+    answers.has(answer) == can_give(triples, wanted, last.rows, last.pending, answer)
   } by {
-    finished_rows_are_answers(triples, wanted, progress.rows, progress.pending, answers, answer)
+    finished_rows_are_answers(triples, wanted, last.rows, last.pending, answers, answer)
   }
 
   in_order(answers)

@@ -1,6 +1,6 @@
 // Lemmas that say why a question can forget the unknowns that it has finished with.
 
-part of plan
+part of progress
 
 proof fn dropping_keeps_answers<N: Key + Ordered + Copy + Owned, R: Key + Ordered + Copy + Owned>(
   triples: Triples<N, R, N>,
