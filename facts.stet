@@ -10,9 +10,9 @@ part store/lookups, store/edits, store/declarations, store/copies, store/walks, 
 must only panic explicitly
 
 import ./clause { is_acceptable }
-import ./index { has_no_repeats }
 import ./meaning { is_answer, is_in_answer_order }
 import ./question
+import ./terms { has_no_repeats }
 import ./tree
 import ./triples { is_in_lookup_order, matches, reads_one_stretch }
 import ./value

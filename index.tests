@@ -4,7 +4,7 @@ fn stretch_of(
   second: Int?,
   third: Int?,
 ) -> List<(Int, Int, Int)> {
-  index.stretch(first, second, third).map((row, _) => (row.first, row.second, row.third))
+  index.stretch(first, second, third).map((key, _) => (key.first, key.second, key.third))
 }
 
 test "a triple is stored once, until it's removed" {

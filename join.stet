@@ -2,10 +2,10 @@
 
 import ./budget { Budget, find_within }
 import ./clause { Clause, Part }
-import ./index { fits }
 import ./meaning { Guess, fits_node, holds, is_matched }
 import ./reach { Direction, reach, reaches }
 import ./row { Row, any_allows, is_bound_to }
+import ./terms { fits }
 import ./triples { Fact, Triples }
 
 // Whether the row has the values that `join` needs. A denied clause needs all of its unknowns, and

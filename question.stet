@@ -3,7 +3,6 @@
 part proofs/answers
 
 import ./clause { Clause, Refusal, check_question, is_acceptable }
-import ./index { has_no_repeats }
 import ./meaning {
   comes_before, is_less, Guess, all_hold, fits_node, holds, is_answer, is_in_answer_order,
   is_matched, reads_as,
@@ -12,6 +11,7 @@ import ./plan { finish }
 import ./progress { Progress, can_give }
 import ./reach { chain_has_ends, fact_is_chain, leads }
 import ./row { Row, any_allows }
+import ./terms { has_no_repeats }
 import ./triples { Triples }
 import ./value { Value }
 

@@ -1,7 +1,8 @@
 // A set of facts that can be looked up with any of their parts left blank. It has no rules about
 // its relations, so the three parts can be of three different types.
 
-import ./index { Index, fits, has_no_repeats }
+import ./index { Index }
+import ./terms { fits, has_no_repeats }
 
 pub data Fact<S, R, O> { subject: S, relation: R, object: O }
 Fact is Ordered
@@ -119,11 +120,11 @@ pub fn Triples.find(
 
   match order_for(subject is not none, relation is not none, object is not none) {
     :by_subject => @by_subject.find(subject, relation, object)
-      .map(row => Fact { subject: row.0, relation: row.1, object: row.2 })
+      .map(parts => Fact { subject: parts.0, relation: parts.1, object: parts.2 })
     :by_relation => @by_relation.find(relation, object, subject)
-      .map(row => Fact { relation: row.0, object: row.1, subject: row.2 })
+      .map(parts => Fact { relation: parts.0, object: parts.1, subject: parts.2 })
     :by_object => @by_object.find(object, subject, relation)
-      .map(row => Fact { object: row.0, subject: row.1, relation: row.2 })
+      .map(parts => Fact { object: parts.0, subject: parts.1, relation: parts.2 })
   }
 }
 
@@ -188,12 +189,12 @@ pub spec fn is_in_lookup_order<S: Ordered, R: Ordered, O: Ordered>(
   }
 }
 
-// Whether the call took just one stretch, from just one index, and that stretch had `size` rows.
+// Whether the call took just one stretch, from just one index, and that stretch had `size` keys.
 pub spec fn reads_one_stretch<S: Key + Ordered + Copy + Owned, R: Key + Ordered + Copy + Owned, O: Key + Ordered + Copy + Owned>(
   size: Int,
 ) -> Bool {
   Index.stretch.calls.size == 1
-    and (every Index<S, R, O>.stretch returned rows { rows.entries().size == size })
-    and (every Index<R, O, S>.stretch returned rows { rows.entries().size == size })
-    and (every Index<O, S, R>.stretch returned rows { rows.entries().size == size })
+    and (every Index<S, R, O>.stretch returned keys { keys.entries().size == size })
+    and (every Index<R, O, S>.stretch returned keys { keys.entries().size == size })
+    and (every Index<O, S, R>.stretch returned keys { keys.entries().size == size })
 }

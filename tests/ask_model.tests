@@ -1,5 +1,5 @@
-// Compares `ask` with a slow model that's written from the ticket's words. It tries every value for
-// every unknown, and shares no code with the store.
+// Compares `ask` with a slow model that's written from README.md's rules for questions. It tries
+// every value for every unknown, and shares no code with the store.
 
 import random
 

@@ -11,7 +11,7 @@ fn main() {
   world.declare_single_valued("lifts")
   _ = world.assert("lever", "lifts", "gate")
 
-  // These are the first and last rows of every index.
+  // These are the first and last facts of every index.
   for letter in ["a", "z"] {
     large = letter.repeat(4_000_000)
     _ = world.assert(large, large, large)
