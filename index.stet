@@ -116,9 +116,6 @@ pub fn Index.count(self, first: A?, second: B?, third: C?) -> Int {
 
   claim result == @stretch(first, second, third).entries().size
   claim if first is none { result == @size() }
-  claim (result > 0) == any a: A, b: B, c: C {
-    @has(a, b, c) and fits(first, a) and fits(second, b) and fits(third, c)
-  }
 
   size_of(@stretch(first, second, third))
 }

@@ -71,7 +71,7 @@ spec fn is_complete_branch<N: Key + Ordered + Copy + Owned, R: Key + Ordered + C
     and every child in branch.found { is_complete(child, triples, step.then) }
 }
 
-// Whether there's exactly one tree for each object that the subject has for this relation.
+// Whether the trees' nodes are just the objects that the subject has for this relation.
 spec fn has_each_object<N: Key + Ordered + Copy + Owned, R: Key + Ordered + Copy + Owned>(
   found: [Tree<N, R>],
   triples: Triples<N, R, N>,
@@ -84,11 +84,9 @@ spec fn has_each_object<N: Key + Ordered + Copy + Owned, R: Key + Ordered + Copy
         any child in found { child.node == object }
       }
     })
-    and every j in 0..found.size {
-      every i in 0..j { found[i].node != found[j].node }
-    }
 }
 
+// The order is strict, so no node has two trees.
 spec fn is_in_order_of_node<N: Ordered, R>(found: [Tree<N, R>]) -> Bool {
   every j in 0..found.size {
     every i in 0..j { found[i].node < found[j].node }

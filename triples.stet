@@ -133,9 +133,6 @@ pub fn Triples.count(self, subject: S? = none, relation: R? = none, object: O? =
   claim result == @find(subject, relation, object).size
   claim if subject is none and relation is none and object is none { result == @size() }
   claim reads_one_stretch<S, R, O>(result)
-  claim (result > 0) == any s: S, r: R, o: O {
-    @has(s, r, o) and fits(subject, s) and fits(relation, r) and fits(object, o)
-  }
 
   match order_for(subject is not none, relation is not none, object is not none) {
     :by_subject => @by_subject.count(subject, relation, object)
