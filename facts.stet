@@ -32,6 +32,10 @@ pub type Reason = clause.Reason
 
 // A set of facts that keeps to what's been declared about its relations. Subjects and objects are
 // both nodes, of type N, since an inverse swaps them.
+//
+// Each signature writes these four traits out, since Stet has no alias for a list of them. A user's
+// type would meet a new trait that brings them, but a type parameter in their generic code
+// wouldn't.
 pub type Store<N: Key + Ordered + Copy + Owned, R: Key + Ordered + Copy + Owned> {
   triples: Triples<N, R, N>,
   inverses: Map<R, R>,  // A symmetric relation is its own inverse.
