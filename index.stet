@@ -172,7 +172,7 @@ fn Index.stretch(self, first: A?, second: B?, third: C?) -> Iter<SortKey<A, B, C
   (low_b, high_b) = sides_before(third)
 
   // The filler may be large. Each SortKey is written in its argument and only read, so that an
-  // optimized build leaves out the copies. test/optimized/large_part.stet checks that.
+  // optimized build leaves out the copies. optimized/large_part.stet checks that.
   all.at_least(SortKey { first: a, after_first: low_a, second: b, after_second: low_b, third: c })
     .at_most(SortKey { first: a, after_first: high_a, second: b, after_second: high_b, third: c })
 }

@@ -1,5 +1,5 @@
 #!/bin/sh
-# Builds and runs each program in test/optimized/, or just the one that's named, with any arguments
+# Builds and runs each program in optimized/, or just the one that's named, with any arguments
 # that follow. Their limits are for an optimized build, which a .stet script in test/ doesn't get.
 set -e
 
@@ -7,12 +7,12 @@ run() {
   name=$1
   shift
   mkdir -p tmp
-  stet build "test/optimized/$name.stet" -o "tmp/$name"
+  stet build "optimized/$name.stet" -o "tmp/$name"
   "tmp/$name" "$@"
 }
 
 if [ $# -gt 0 ]; then
   run "$@"
 else
-  for file in test/optimized/*.stet; do run "$(basename "$file" .stet)"; done
+  for file in optimized/*.stet; do run "$(basename "$file" .stet)"; done
 fi

@@ -1,4 +1,4 @@
-// Checks and times calls, for the programs in test/ and test/optimized/.
+// Checks and times calls, for the programs in test/ and optimized/.
 
 import facts { Clause, Store, Value, via }
 

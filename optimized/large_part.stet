@@ -2,7 +2,7 @@
 
 import facts { Store }
 
-import ../helpers/timing { check, check_quick, check_quick_lookups, limit_for }
+import ../test/helpers/timing { check, check_quick, check_quick_lookups, limit_for }
 
 type World = Store<Text, Text>
 

@@ -3,7 +3,7 @@
 
 import facts { Clause, Store, Value, chain, plain }
 
-import ../helpers/timing { both_ways_round, time_of }
+import ../test/helpers/timing { both_ways_round, time_of }
 
 type World = Store<Text, Text>
 type Clauses = List<Clause<Text, Text>>

@@ -2,7 +2,7 @@
 
 import facts { Clause, Store, chain, denied, plain }
 
-import ../helpers/timing { check_answers }
+import ../test/helpers/timing { check_answers }
 
 type World = Store<Text, Text>
 type Clauses = List<Clause<Text, Text>>
